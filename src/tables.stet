@@ -1,0 +1,73 @@
+// Records and their pools, as they're held in memory.
+//
+// A pool and the records have the same shape: each row has a text of its own, and one reference in
+// each of the table's columns. Indexes have four bytes here, so a pool may be larger than a file's.
+
+// Byte strings, stored end to end.
+pub type Texts { pub readonly bytes: List<u8> = [], ends: List<Size> = [] }
+  claim every i, end in @ends { end <= @bytes.size and (i == 0 or @ends[i - 1] <= end) }
+
+pub fn Texts.new() -> Texts { Texts {} }
+
+pub fn Texts.count(self) -> Size { @ends.size }
+
+pub fn Texts.at(self, row: Int) -> [u8] {
+  require 0 <= row < @count()
+
+  @bytes[if row == 0 { 0 } else { @ends[row - 1] }..@ends[row]]
+}
+
+pub fn Texts.push(edit self, text: [u8]) {
+  claim @count() == (old self).count() + 1
+
+  @bytes.extend(text)
+  @ends.push(@bytes.size)
+}
+
+// For each row of a table, the index of an entry in one pool.
+pub data Column { pool: Size, indexes: List<u32> = [] }
+
+pub data Table { name: Text, texts: Texts = Texts.new(), columns: List<Column> }
+
+pub fn Table.size(self) -> Size { @texts.count() }
+
+// Returns a table with the same name and columns, and no rows.
+pub fn Table.emptied(self) -> Table {
+  Table { name: @name, columns: @columns.map(column => Column { pool: column.pool }) }
+}
+
+// Adds a row of another table that has the same columns.
+pub fn Table.push_row(edit self, from: Table, row: Int) {
+  @texts.push(from.texts.at(row))
+  for i, column in from.columns { @columns[i].indexes.push(column.indexes[row]) }
+}
+
+pub type Order = before | same | after
+
+// Pools are sorted by text, and then by each reference in turn. What a reference names is in a
+// sorted pool too, so this is also the order of the values that the rows resolve to.
+pub fn compare(left: Table, left_row: Int, right: Table, right_row: Int) -> Order {
+  left_text = left.texts.at(left_row)
+  right_text = right.texts.at(right_row)
+  if left_text != right_text {
+    return if left_text < right_text { :before } else { :after }
+  }
+
+  for i, column in left.columns {
+    left_index = column.indexes[left_row]
+    right_index = right.columns[i].indexes[right_row]
+    if left_index != right_index {
+      return if left_index < right_index { :before } else { :after }
+    }
+  }
+
+  :same
+}
+
+// The pools are in dependency order: each refers only to those before it.
+pub data Registry { pools: List<Table>, records: Table }
+
+// Returns the names and columns alone. Registries can be merged if their layouts are equal.
+pub fn Registry.layout(self) -> Registry {
+  Registry { pools: @pools.map(pool => pool.emptied()), records: @records.emptied() }
+}
