@@ -9,6 +9,13 @@ pub type Texts { pub readonly bytes: List<u8> = [], ends: List<Size> = [] }
 
 pub fn Texts.new() -> Texts { Texts {} }
 
+// `ends` says where each text stops in `bytes`.
+pub fn Texts.of(take bytes: List<u8>, take ends: List<Size>) -> Texts {
+  proved require every i, end in ends { end <= bytes.size and (i == 0 or ends[i - 1] <= end) }
+
+  Texts { bytes, ends }
+}
+
 pub fn Texts.count(self) -> Size { @ends.size }
 
 pub fn Texts.at(self, row: Int) -> [u8] {
@@ -62,6 +69,15 @@ pub fn compare(left: Table, left_row: Int, right: Table, right_row: Int) -> Orde
   }
 
   :same
+}
+
+// Whether each row comes strictly before the next, which rules out duplicates too.
+pub fn Table.is_sorted(self) -> Bool {
+  for row in 1..@size() {
+    if compare(self, row - 1, self, row) is not :before { return false }
+  }
+
+  true
 }
 
 // The pools are in dependency order: each refers only to those before it.
