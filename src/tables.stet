@@ -49,6 +49,17 @@ pub fn Table.push_row(edit self, from: Table, row: Int) {
   for i, column in from.columns { @columns[i].indexes.push(column.indexes[row]) }
 }
 
+// Returns a table of just these rows. Their references are unchanged.
+pub fn Table.select(self, rows: [u32]) -> Table {
+  var texts = Texts.new()
+  for row in rows { texts.push(@texts.at(row)) }
+  columns = @columns.map(column => {
+    Column { pool: column.pool, indexes: rows.map(row => column.indexes[row]) }
+  })
+
+  Table { name: @name, texts, columns }
+}
+
 pub type Order = before | same | after
 
 // Pools are sorted by text, and then by each reference in turn. What a reference names is in a
