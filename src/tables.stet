@@ -31,6 +31,12 @@ pub fn Texts.push(edit self, text: [u8]) {
   @ends.push(@bytes.size)
 }
 
+pub fn Texts.append(edit self, more: Texts) {
+  start = @bytes.size
+  @bytes.extend(more.bytes)
+  for end in more.ends { @ends.push(start + end) }
+}
+
 // For each row of a table, the index of an entry in one pool.
 pub data Column { pool: Size, indexes: List<u32> = [] }
 
@@ -47,6 +53,12 @@ pub fn Table.emptied(self) -> Table {
 pub fn Table.push_row(edit self, from: Table, row: Int) {
   @texts.push(from.texts.at(row))
   for i, column in from.columns { @columns[i].indexes.push(column.indexes[row]) }
+}
+
+// Adds every row of another table that has the same columns.
+pub fn Table.append(edit self, from: Table) {
+  @texts.append(from.texts)
+  for i, column in from.columns { @columns[i].indexes.extend(column.indexes) }
 }
 
 // Returns a table of just these rows. Their references are unchanged.
@@ -97,4 +109,17 @@ pub data Registry { pools: List<Table>, records: Table }
 // Returns the names and columns alone. Registries can be merged if their layouts are equal.
 pub fn Registry.layout(self) -> Registry {
   Registry { pools: @pools.map(pool => pool.emptied()), records: @records.emptied() }
+}
+
+// Rewrites every reference to one pool. `translation` has the new index for each old one.
+pub fn Registry.translate(edit self, pool: Int, translation: [u32]) {
+  for edit table in @pools { table.translate(pool, translation) }
+  @records.translate(pool, translation)
+}
+
+fn Table.translate(edit self, pool: Int, translation: [u32]) {
+  for edit column in @columns {
+    if column.pool != pool { continue }
+    for edit index in column.indexes { index = translation[index] }
+  }
 }
