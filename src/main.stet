@@ -5,6 +5,7 @@ import file_trees
 import io
 import system
 import ./format
+import ./listing
 import ./merge
 import ./tables { Registry }
 
@@ -13,6 +14,7 @@ data Options { command: Command }
 
 type Command =
   | merge(files: Files, Output)  // merge pooled files
+  | show(files: Files)           // print their records as text
 
 type Files = List<cli.File> where it.size > 0
 
@@ -46,14 +48,23 @@ fn load(file: cli.File) -> Registry {
   format.decode(contents) catch damage { fail bad_input(file, damage.message) }
 }
 
-fn merge_files(files: Files) -> Registry {
+fn load_all(files: Files) -> List<Registry> {
   inputs = cores.map(files, file => load(file))
   layout = inputs[0].layout()
   if inputs.find_where(input => input.layout() != layout) is some(odd) {
     fail bad_input(files[odd], "its pools or columns differ from those of {files[0].text()}")
   }
 
-  merge.merge(inputs)
+  inputs
+}
+
+fn show(inputs: [Registry]) {
+  io.with_stdout(add => {
+    add(listing.heading(inputs[0]))
+    for input in inputs { listing.write_records(input, add) }
+  }) catch e {
+    fail Failure { trouble: :not_written, message: "the output is incomplete: {e}" }
+  }
 }
 
 // The folder appears whole or not at all, so nobody can take some of the parts for all of them.
@@ -84,7 +95,8 @@ fn write_out(registry: Registry, output: Output) {
 
 fn run(command: Command) {
   match command {
-    :merge(files, output) => write_out(merge_files(files), output)
+    :merge(files, output) => write_out(merge.merge(load_all(files)), output)
+    :show(files) => show(load_all(files))
   }
 }
 

@@ -30,6 +30,16 @@ test "merge writes one file if everything fits" with scenarios {
   })
 }
 
+test "show prints the same records before a merge and after it" with scenarios {
+  with_tool(() => {
+    records = (north + south).join("\n").replace(",", "\t")
+    stdout = "pool t0\npool t1 t0\npool t2\nrecords t3 t1 t2\n{records}\n"
+    expect run_command("show north south") == CommandResult { stdout }
+    expect run_command("merge north south -o out").exit_code == 0
+    expect run_command("show out/part-0001.pool") == CommandResult { stdout }
+  })
+}
+
 test "a bad input is named, and nothing is written" with scenarios {
   with_tool(() => {
     write_file("cut", file_of(north)[..40])

@@ -1,0 +1,53 @@
+// Records as text, with every reference resolved, for people and for other programs.
+//
+//   pool towns
+//   pool streets towns
+//   records parcels streets
+//   P-17→Elm Street→Bath
+//
+// A line of the heading names a table, and then the earlier pools that it refers to. Each line
+// after the `records` line is a record: its text and then its references, each written in the same
+// way, with a tab (→) between fields. A field has \\ for a backslash, and \xHH for any byte.
+import ./tables { Registry, Table }
+
+const plain_bytes = ascii_set_where(c => c >= ' ' and c != '\\' and c != 127)
+
+pub fn heading(registry: Registry) -> Text {
+  var text = ""
+  for pool in registry.pools { text.add("pool {declaration(pool, registry.pools)}\n") }
+  text + "records {declaration(registry.records, registry.pools)}\n"
+}
+
+fn declaration(table: Table, pools: [Table]) -> Text {
+  var text = copy table.name
+  for column in table.columns { text.add(" {pools[column.pool].name}") }
+  text
+}
+
+pub fn write_records<E>(registry: Registry, add: fn([u8]) fails E) {
+  for row in 0..registry.records.size() {
+    write_row(registry.records, row, registry.pools, add)
+    add("\n")
+  }
+}
+
+// The depth is at most the number of pools.
+fn write_row<E>(table: Table, row: Int, pools: [Table], add: fn([u8]) fails E) {
+  write_field(table.texts.at(row), add)
+  for column in table.columns {
+    add("\t")
+    write_row(pools[column.pool], column.indexes[row], pools, add)
+  }
+}
+
+fn write_field<E>(text: [u8], add: fn([u8]) fails E) {
+  var written = 0
+  for at, byte in text {
+    if byte >= 128 or plain_bytes.has(byte) { continue }
+    add(text[written..at])
+    if byte == '\\' { add(`\\`) } else { add("\\x{Int(byte).hex(2)}") }
+    written = at + 1
+  }
+
+  add(text[written..])
+}
