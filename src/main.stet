@@ -7,14 +7,16 @@ import system
 import ./format
 import ./listing
 import ./merge
+import ./pack
 import ./tables { Registry }
 
 // Merges files whose records refer to sorted pools by two-byte indexes.
 data Options { command: Command }
 
 type Command =
-  | merge(files: Files, Output)  // merge pooled files
-  | show(files: Files)           // print their records as text
+  | merge(files: Files, Output)      // merge pooled files
+  | pack(listing: cli.File, Output)  // make pooled files from text
+  | show(files: Files)               // print their records as text
 
 type Files = List<cli.File> where it.size > 0
 
@@ -58,6 +60,13 @@ fn load_all(files: Files) -> List<Registry> {
   inputs
 }
 
+fn pack_file(file: cli.File) -> Registry {
+  contents = read_file(file)
+  pack.pack(contents) catch line {
+    fail bad_input(file, "line {line.number}: {line.problem.message}")
+  }
+}
+
 fn show(inputs: [Registry]) {
   io.with_stdout(add => {
     add(listing.heading(inputs[0]))
@@ -96,6 +105,7 @@ fn write_out(registry: Registry, output: Output) {
 fn run(command: Command) {
   match command {
     :merge(files, output) => write_out(merge.merge(load_all(files)), output)
+    :pack(file, output) => write_out(pack_file(file), output)
     :show(files) => show(load_all(files))
   }
 }

@@ -40,6 +40,18 @@ test "show prints the same records before a merge and after it" with scenarios {
   })
 }
 
+test "pack makes a file from what show prints" with scenarios {
+  with_tool(() => {
+    write_file("listing", run_command("show north").stdout)
+    expect run_command("pack listing -o out") == CommandResult {}
+    expect read_file_bytes("out/part-0001.pool") == file_of(north)
+
+    write_file("listing", "records r\na\tb\n")
+    expect run_command("pack listing -o other")
+      == refusal(1, "listing: line 2: the record has too many fields")
+  })
+}
+
 test "a bad input is named, and nothing is written" with scenarios {
   with_tool(() => {
     write_file("cut", file_of(north)[..40])

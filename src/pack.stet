@@ -1,0 +1,136 @@
+// Builds a registry from a listing, in the form that listing.stet describes.
+import codec
+import ./format
+import ./tables { Column, Registry, Table }
+
+pub table Problem  | message: Str {
+  bad_heading      | "expected 'pool NAME POOL...' or 'records NAME POOL...'"
+  bad_name         | "a name has to be new, and be 1 to 255 ASCII letters, digits, - or _"
+  unknown_pool     | "a table can only refer to pools that are declared above it"
+  too_many_pools   | "there are more than 255 pools"
+  too_many_columns | "a table has more than 255 references"
+  too_few_fields   | "the record has too few fields"
+  too_many_fields  | "the record has too many fields"
+  bad_escape       | `a backslash has to begin \\ or \xHH`
+}
+
+pub data BadLine { number: Int, problem: Problem }
+
+// The result's pools are sorted, and have no duplicate or unused entry. They may be of any size.
+pub fn pack(listing: [u8]) -> Registry fails BadLine {
+  var pools = List<Table>(), builder: Builder? = none
+  lines = listing.lines()
+  for i, line in lines {
+    {
+      if edit builder is some(started) {
+        started.add_record(line)
+      } else if read_declaration(line, edit pools) is some(records) {
+        builder = Builder.new(Registry { pools, records })
+      }
+    } catch problem {
+      fail BadLine { number: i + 1, problem }
+    }
+  }
+
+  finished = builder else fail BadLine { number: lines.size + 1, problem: :bad_heading }
+  sort_pools(finished.registry)
+}
+
+// Adds a pool, or returns the table for the records, which ends the heading.
+fn read_declaration(line: [u8], edit pools: List<Table>) -> Table? fails Problem {
+  text = line.utf8() else fail :bad_heading
+  words = text.words().list()
+  [kind, name, ..] = words else fail :bad_heading
+  if kind != "pool" and kind != "records" { fail :bad_heading }
+  if not format.is_free_name(name, pools) { fail :bad_name }
+  if words.size - 2 > format.max_columns { fail :too_many_columns }
+
+  columns = words[2..].map(target => {
+    Column { pool: pools.find_where(pool => pool.name == target) else fail Problem.unknown_pool }
+  })
+
+  if kind == "records" { return Table { name, columns } }
+  if pools.size == format.max_pools { fail :too_many_pools }
+  pools.push(Table { name, columns })
+  none
+}
+
+data Row { text: List<u8>, references: List<u32> }
+
+// The pools are in order of first appearance, and `seen` has the index of each of their entries.
+type Builder { registry: Registry, seen: List<Map<Row, u32>> }
+
+fn Builder.new(take layout: Registry) -> Builder {
+  Builder { seen: List.filled(layout.pools.size, Map<Row, u32>()), registry: layout }
+}
+
+fn Builder.add_record(edit self, line: [u8]) fails Problem {
+  fields = line.split('\t').list()
+  var next = 0
+  row = @read_row(@registry.records.columns.map(column => column.pool), fields, edit next)
+  if next < fields.size { fail :too_many_fields }
+  push(edit @registry.records, row)
+}
+
+// The depth is at most the number of pools.
+fn Builder.read_row(edit self, targets: [Size], fields: [[u8]], edit next: Int) -> Row
+    fails Problem {
+  text = unescape(fields.get(next) else fail :too_few_fields)
+  next += 1
+  var references = List<u32>()
+  for pool in targets {
+    entry = @read_row(@registry.pools[pool].columns.map(column => column.pool), fields, edit next)
+    references.push(@intern(pool, entry))
+  }
+
+  Row { text, references }
+}
+
+fn Builder.intern(edit self, pool: Int, take entry: Row) -> u32 {
+  if @seen[pool].get(entry) is some(index) { return index }
+  index = u32(@seen[pool].size)
+  push(edit @registry.pools[pool], entry)
+  @seen[pool][entry] = index
+  index
+}
+
+fn push(edit table: Table, row: Row) {
+  table.texts.push(row.text)
+  for i, index in row.references { table.columns[i].indexes.push(index) }
+}
+
+fn unescape(field: [u8]) -> List<u8> fails Problem {
+  var text = List<u8>(), rest = field
+  loop {
+    (plain, after) = rest.cut('\\')
+    text.extend(plain)
+    match after else return text {
+      ['\\', ..] => {
+        text.push('\\')
+        rest = rest[plain.size + 2..]
+      }
+      ['x', high, low, ..] => {
+        text.extend(codec.from_hex([high, low]) else fail :bad_escape)
+        rest = rest[plain.size + 4..]
+      }
+      else => fail :bad_escape
+    }
+  }
+}
+
+// An entry's place depends on the final indexes of what it refers to, so the order of pools
+// matters.
+fn sort_pools(take registry: Registry) -> Registry {
+  for number in 0..registry.pools.size {
+    pool = registry.pools[number]
+    var order = List.filled_by(pool.size(), row => u32(row))
+    order.sort_with((a, b) => tables.compare(pool, a, pool, b) is :before)
+
+    var translation = List.filled(order.size, u32(0))
+    for position, row in order { translation[row] = u32(position) }
+    registry.pools[number] = pool.select(order)
+    registry.translate(number, translation)
+  }
+
+  registry
+}

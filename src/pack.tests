@@ -1,0 +1,58 @@
+import random
+import ./listing
+import ./model
+
+const heading = "pool t0\npool t1 t0\npool t2\nrecords t3 t1 t2\n"
+
+test "a listing is pooled and sorted" {
+  expected = model.values(["p1,Oak,York,state", "p\\2,Oak,Bath,", "A\t,Oak,York,state"])
+  expect pack("{heading}p1\tOak\tYork\tstate\r\np\\\\2\tOak\tBath\t\n\\x41\\x09\tOak\tYork\tstate")
+    == model.registry_of(model.parcels, expected)
+}
+
+test "packing undoes listing" (seed: u32) {
+  var rng = random.new(seed)
+  shape = model.random_shape(edit rng)
+  registry = model.registry_of(shape, model.random_records(edit rng, shape, 20))
+  var text = listing.heading(registry).into_bytes()
+  listing.write_records(registry, piece => text.extend(piece))
+  expect pack(text) == registry
+}
+
+test "any bytes survive a listing" (texts: List<List<u8>>) {
+  var registry = Registry { pools: [], records: Table { name: "r", columns: [] } }
+  for bytes in texts + [[0xef, 0xbb, 0xbf, '\r'], []] { registry.records.texts.push(bytes) }
+  var text = listing.heading(registry).into_bytes()
+  listing.write_records(registry, piece => text.extend(piece))
+  expect pack(text) == registry
+}
+
+test "a mistake is reported with its line" {
+  expect pack("") fails BadLine { number: 1, problem: :bad_heading }
+  expect pack("pool a\n") fails BadLine { number: 2, problem: :bad_heading }
+  expect pack("table a\n") fails BadLine { number: 1, problem: :bad_heading }
+  expect pack("pool a\nrecords a\n") fails BadLine { number: 2, problem: :bad_name }
+  expect pack("pool a a\n") fails BadLine { number: 1, problem: :unknown_pool }
+  expect pack("{heading}p\ta\tb\n") fails BadLine { number: 5, problem: :too_few_fields }
+  expect pack("{heading}p\ta\tb\tc\td\n") fails BadLine { number: 5, problem: :too_many_fields }
+  for field in [`\`, `\t`, `\x4`, `\xg0`] {
+    expect pack("records r\n{field}") fails BadLine { number: 2, problem: :bad_escape }
+  }
+}
+
+// Each pool refers to the one before it.
+fn chain(pools: Int) -> Text {
+  List.filled_by(pools, i => if i == 0 { "pool p0\n" } else { "pool p{i} p{i - 1}\n" }).join("")
+}
+
+test "the most pools and columns that a file can have" {
+  deepest = pack("{chain(255)}records r p254\nx{"\tx".repeat(255)}")
+  widest = pack("pool p\nrecords r{" p".repeat(255)}\nx{"\tx".repeat(255)}")
+  for registry in [deepest, widest] { expect format.decode(format.encode(registry)) == registry }
+
+  expect pack(chain(256)) fails BadLine { number: 256, problem: :too_many_pools }
+  expect pack("pool p\nrecords r{" p".repeat(256)}") fails BadLine {
+    problem: :too_many_columns,
+    ..,
+  }
+}
