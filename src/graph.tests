@@ -1,0 +1,25 @@
+import ./model
+
+fn needs_by_node(lines: [Str], limit: Int) -> List<List<Node>> {
+  graph = Graph.new(model.registry_of(model.parcels, model.values(lines)), limit)
+  List.filled_by(graph.node_count(), node => copy graph.needs_of(node))
+}
+
+test "pools that fit are left out" {
+  // Only the three streets are kept.
+  expect needs_by_node(["p,Oak,York,x", "q,Elm,York,x", "r,Ash,York,y"], 2)
+    == [[], [], [], [2], [1], [0]]
+}
+
+test "a pool's nodes follow those of the pools before it" {
+  // These are two towns, two streets, two categories and two records.
+  expect needs_by_node(["p,Elm,York,y", "q,Oak,Bath,x"], 1)
+    == [[], [], [1], [0], [], [], [2, 5], [3, 4]]
+}
+
+test "a pool that fits is kept if it refers to one that doesn't" {
+  registry = model.registry_of([[], [0, 0], [1]], model.values(["p,corner,Elm,Oak"]))
+  graph = Graph.new(registry, 1)
+  expect graph.pool_of == [0, 0, 1]
+  expect graph.needs_of(2) == [0, 1] and graph.needs_of(3) == [2]
+}
