@@ -1,0 +1,192 @@
+// Divides records that are too many for one file, so that few entries are stored twice.
+//
+// This is neighbor expansion, a heuristic from graph partitioning. A file starts with one record.
+// Then, of the entries that it holds, it takes the one with the fewest users still to be placed,
+// and brings those in too. So rare entries are finished in one file, and common ones are left for
+// last.
+import ./graph { Graph, Node }
+
+// How many users in a row may fail to fit before a file stops following an entry. Without this, an
+// entry that most records use would have them all tried for every file.
+const max_misses = 256
+
+// Files are numbered from 1.
+pub type FileNumber = u32
+pub const nowhere: FileNumber = 0
+
+// For each pool of the graph, a number of entries.
+pub type Load = List<Int>
+
+pub data Placement { file_of: List<FileNumber>, loads: List<Load> }
+
+// The record needs more entries of one pool than a file may have.
+pub data RecordTooLarge { record: Size }
+
+type Entry {
+  first_user: Size = 0,  // Its unfinished users are among `users[first_user..end_of_users]`.
+  end_of_users: Size = 0,
+  waiting: u32 = 0,  // How many they are. A record is finished when it's placed, an entry at 0.
+  held_by: FileNumber = nowhere,
+  followed_by: FileNumber = nowhere,
+}
+
+type Cutter {
+  graph: read Graph,
+  limit: Int,
+  entries: List<Entry>,
+  users: List<Node>,
+  file_of: List<FileNumber>,
+  file: FileNumber = 1,
+  load: Load,
+  frontier: List<Deque<Node>>,  // The file's entries, by the bit width of their `waiting`.
+  added: List<Node> = [],
+}
+
+// Places these records, and any that are linked to them by shared entries. Others are left nowhere.
+pub fn cut(graph: Graph, records: [u32], limit: Int) -> Placement fails RecordTooLarge {
+  var cutter = Cutter.new(graph, limit), loads = List<Load>()
+  for record in records {
+    if cutter.file_of[record] != nowhere { continue }
+    if not cutter.place(record) {
+      loads.push(cutter.start_next_file())
+      if not cutter.place(record) { fail RecordTooLarge { record } }
+    }
+
+    while cutter.next_in_frontier() is some(entry) {
+      var misses = 0
+      cutter.follow(entry, edit misses)
+    }
+  }
+
+  loads.push(cutter.load)
+  Placement { file_of: cutter.file_of, loads }
+}
+
+fn Cutter.new(graph: Graph, limit: Int) -> Cutter {
+  var entries = List.filled(graph.entry_count(), Entry {}), total = 0
+  for node in 0..graph.node_count() {
+    for need in graph.needs_of(node) { entries[need].waiting += 1 }
+  }
+
+  for edit entry in entries {
+    entry.first_user = total
+    entry.end_of_users = total
+    total += entry.waiting
+  }
+
+  var users = List.filled(total, u32(0))
+  for node in 0..graph.node_count() {
+    for need in graph.needs_of(node) {
+      users[entries[need].end_of_users] = u32(node)
+      entries[need].end_of_users += 1
+    }
+  }
+
+  Cutter {
+    graph,
+    limit,
+    entries,
+    users,
+    file_of: List.filled(graph.record_count(), nowhere),
+    load: List.filled(graph.pool_count, 0),
+    frontier: List.filled(33, Deque<Node>()),
+  }
+}
+
+// Returns the load of the file that it ends.
+fn Cutter.start_next_file(edit self) -> Load {
+  @file += 1
+  replace(edit @load, List.filled(@graph.pool_count, 0))
+}
+
+fn Cutter.next_in_frontier(edit self) -> Node? {
+  for edit queue in @frontier {
+    if not queue.is_empty() { return queue.pop_front() }
+  }
+
+  none
+}
+
+fn Cutter.add_to_frontier(edit self, entry: Node) {
+  waiting = @entries[entry].waiting
+  if waiting > 0 { @frontier[waiting.bit_width()].push_back(entry) }
+}
+
+// Places the records that fit, of those that use an entry directly or through other entries. The
+// depth is at most the number of pools.
+fn Cutter.follow(edit self, entry: Node, edit misses: Int) {
+  if @entries[entry].followed_by == @file { return }
+  @entries[entry].followed_by = @file
+
+  for at in @entries[entry].first_user..@entries[entry].end_of_users {
+    if misses >= max_misses or @entries[entry].waiting == 0 { return }
+    if @visit(@users[at], edit misses) {
+      // No later file has to step over a finished user.
+      @users[at] = @users[@entries[entry].first_user]
+      @entries[entry].first_user += 1
+    } else {
+      misses += 1
+    }
+  }
+}
+
+// Tries to finish a user, and returns true if it's finished.
+fn Cutter.visit(edit self, user: Node, edit misses: Int) -> Bool {
+  if user < @graph.entry_count() {
+    @follow(user, edit misses)
+    return @entries[user].waiting == 0
+  }
+
+  record = Int(user) - @graph.entry_count()
+  if @file_of[record] != nowhere { return true }
+  if not @place(record) { return false }
+  misses = 0
+  true
+}
+
+// Puts a record in the current file, or returns false and changes nothing if it doesn't fit.
+fn Cutter.place(edit self, record: Int) -> Bool {
+  node = @graph.entry_count() + record
+  @added.clear()
+  if not @hold_needs(node) {
+    for entry in @added {
+      @entries[entry].held_by = nowhere
+      @load[@graph.pool_of[entry]] -= 1
+    }
+
+    return false
+  }
+
+  @file_of[record] = @file
+  @finish(node)
+  for i in 0..@added.size { @add_to_frontier(@added[i]) }
+  true
+}
+
+// Adds all that a node needs to the file, and lists it in `added`. Returns false if a pool fills
+// up.
+fn Cutter.hold_needs(edit self, node: Int) -> Bool {
+  for need in @graph.needs_of(node) {
+    if @entries[need].held_by == @file { continue }
+    edit count = @load[@graph.pool_of[need]]
+    if count == @limit { return false }
+    count += 1
+    @entries[need].held_by = @file
+    @added.push(need)
+    if not @hold_needs(need) { return false }
+  }
+
+  true
+}
+
+fn Cutter.finish(edit self, node: Int) {
+  for need in @graph.needs_of(node) {
+    @entries[need].waiting -= 1
+    waiting = @entries[need].waiting
+    if waiting == 0 {
+      @finish(need)
+    } else if (waiting + 1).is_power_of_two() {
+      @add_to_frontier(need)  // It now belongs in an earlier queue. `follow` skips the old copy.
+    }
+  }
+}

@@ -1,0 +1,43 @@
+import ./model
+
+fn cut_all(shape: model.Shape, records: [model.Value], limit: Int) -> Placement {
+  graph = Graph.new(model.registry_of(shape, records), limit)
+  cut(graph, List.filled_by(records.size, i => u32(i)), limit)
+}
+
+// Each record has a street and a description.
+const two_pools: model.Shape = [[], [], [0, 1]]
+
+test "two clusters are parted at the record that links them" {
+  records = model.values([
+    "1,a,p", "2,c,r", "3,b,q", "4,d,s", "5,a,q", "6,c,s", "7,b,p", "8,d,r", "link,b,r",
+  ])
+
+  expect cut_all(two_pools, records, 2)
+    == Placement { file_of: [1, 2, 1, 2, 1, 2, 1, 2, 3], loads: [[2, 2], [2, 2], [1, 1]] }
+}
+
+test "records are followed through the entries of another pool" {
+  // The streets fit either way, but only grouping by town keeps each town in one file.
+  records = model.values(["1,a,Bath", "2,b,Hull", "3,c,York", "4,d,Bath", "5,e,Hull", "6,f,York"])
+  expect cut_all([[], [0], [1]], records, 2).file_of == [1, 2, 3, 1, 2, 3]
+}
+
+test "an entry that many records share doesn't scatter those that share rare ones" {
+  // Each of 40 streets has a house, and two descriptions of its own.
+  var records = List<model.Value>()
+  for kind in ["house", "barn", "field"] {
+    for street in 0..40 {
+      records.push(["", "{street}", if kind == "house" { "house" } else { "{kind} {street}" }])
+    }
+  }
+
+  placement = cut_all(two_pools, records, 21)
+  expect placement.loads.size == 4
+}
+
+test "a record that no file can hold is refused" {
+  expect cut_all([[], [0, 0]], model.values(["1,a,a", "2,a,b"]), 1) fails RecordTooLarge {
+    record: 1,
+  }
+}
