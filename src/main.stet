@@ -3,11 +3,14 @@ import cli
 import cores
 import file_trees
 import io
+import parallel
 import system
 import ./format
 import ./listing
 import ./merge
 import ./pack
+import ./prune
+import ./split
 import ./tables { Registry }
 
 // Merges files whose records refer to sorted pools by two-byte indexes.
@@ -21,11 +24,14 @@ type Command =
 type Files = List<cli.File> where it.size > 0
 
 data Output {
-  out: cli.File,  // the folder to create
+  out: cli.File,                    // the folder to create
+  max_entries: PoolLimit = 65_536,  // the most entries that a pool of one file may have
 }
 
+type PoolLimit = Int where 1 <= it <= format.max_entries
+
 Options is cli.Cli { command as "COMMAND" }
-Output is cli.Cli { out as "-o --out FOLDER" }
+Output is cli.Cli { out as "-o --out FOLDER", max_entries as "--max-entries N" }
 
 table Trouble | exit_code: u8 {
   bad_input   | 1
@@ -95,11 +101,16 @@ fn save(parts: [List<u8>], folder: Path) {
 }
 
 fn write_out(registry: Registry, output: Output) {
-  if registry.pools.any(pool => pool.size() > format.max_entries) {
-    fail Failure { trouble: :bad_input, message: "the merged pools don't fit in one file" }
+  files = split.split(registry, output.max_entries) catch e {
+    message = "record {e.record + 1} alone needs more entries than --max-entries allows"
+    fail Failure { trouble: :bad_input, message }
   }
 
-  save([format.encode(registry)], output.out.path())
+  parts = parallel.map(files, rows => {
+    format.encode(prune.self_contained(registry.pools, registry.records.select(rows)))
+  })
+
+  save(parts, output.out.path())
 }
 
 fn run(command: Command) {

@@ -1,4 +1,5 @@
 // These tests run the real main on a simulated machine.
+import random
 import server/scenarios {
   CommandResult, check_all_or_nothing, check_concurrent, read_file_bytes, run_command, write_file,
 }
@@ -27,6 +28,55 @@ test "merge writes one file if everything fits" with scenarios {
     expect run_command("merge north south -o out") == CommandResult {}
     expect read_file_bytes("out/part-0001.pool") == file_of(north + south)
     expect read_file_bytes("out/part-0002.pool") is none
+  })
+}
+
+test "merge splits when a pool would overflow, and each file stands alone" with scenarios {
+  with_tool(() => {
+    expect run_command("merge north south -o out --max-entries 2") == CommandResult {}
+    expect read_file_bytes("out/part-0001.pool") == file_of([north[0], north[1], south[1]])
+    expect read_file_bytes("out/part-0002.pool") == file_of([south[0]])
+    expect read_file_bytes("out/part-0003.pool") is none
+  })
+}
+
+fn read_parts(folder: Str) -> List<Registry> {
+  var parts = List<Registry>()
+  while read_file_bytes("{folder}/part-{(parts.size + 1).zero_pad(4)}.pool") is some(file) {
+    parts.push(format.decode(file) catch e { panic("{e.message}") })
+  }
+
+  parts
+}
+
+test "a merge keeps every rule of the spec" (seed: u32) with scenarios {
+  with_tool(() => {
+    var rng = random.new(seed), all = List<model.Value>(), names = ""
+    shape = model.random_shape(edit rng)
+    for i in 0..=rng.below(4) {
+      records = model.random_records(edit rng, shape, 8)
+      deleted = model.random_records(edit rng, shape, 3)
+      write_file("in{i}", format.encode(model.registry_of(shape, records, deleted)))
+      names.add(" in{i}")
+      all.extend(records)
+    }
+
+    limit = 1 + rng.below(8)
+    result = run_command("merge{names} -o out --max-entries {limit}")
+    parts = read_parts("out")
+    if all.any(record => not model.fits(shape, [record], limit)) {
+      expect result.exit_code == 1 and result.stderr.contains("alone needs") and parts.is_empty()
+      return
+    }
+
+    expect result == CommandResult {}
+    expect parts.flat_map(part => model.records_of(part)).sorted() == all.sorted()
+    expect (parts.size == 1) == model.fits(shape, all, limit)
+    for part in parts {
+      pools = part.pools.map(pool => model.values_of(part, pool))
+      expect pools == model.needed(shape, model.records_of(part))
+      expect pools.all(pool => pool.size <= limit)
+    }
   })
 }
 
@@ -62,6 +112,7 @@ test "a bad input is named, and nothing is written" with scenarios {
       == refusal(1, "other: its pools or columns differ from those of north")
     expect run_command("merge north x -o out") == refusal(2, "x: no such file or folder")
     expect run_command("merge -o out").exit_code == 2
+    expect run_command("merge north -o out --max-entries 65537").exit_code == 2
     expect read_file_bytes("out/part-0001.pool") is none
   })
 }
@@ -77,7 +128,7 @@ test "nothing that exists is replaced" with scenarios {
 }
 
 test "whatever fails, the output is whole or missing" with scenarios {
-  with_tool(() => check_all_or_nothing("merge north south -o out"))
+  with_tool(() => check_all_or_nothing("merge north south -o out --max-entries 2"))
 }
 
 test "two merges into one folder act as if one ran after the other" with scenarios {

@@ -53,6 +53,10 @@ pub fn needed(shape: Shape, records: [Value]) -> List<List<Value>> {
   rows[..shape.size - 1].map(values => values.sorted())
 }
 
+pub fn fits(shape: Shape, records: [Value], limit: Int) -> Bool {
+  needed(shape, records).all(pool => pool.size <= limit)
+}
+
 // Returns the registry of these records. Its pools also have the entries that `deleted` would need.
 pub fn registry_of(shape: Shape, records: [Value], deleted: [Value] = []) -> Registry {
   rows = needed(shape, records + deleted) + [copy records]
