@@ -1,6 +1,10 @@
 // Decides which records go in which output file.
-import ./cut { Placement }
+//
+// A group of records that are linked by shared entries goes in one file, if it fits in one. Larger
+// groups are cut first, and the others then fill the room that's left, and further files.
+import ./cut { Load, Placement }
 import ./graph { Graph }
+import ./groups { Groups }
 import ./tables { Registry }
 
 // Returns the rows of each file's records, in order. No file needs more than `limit` entries of any
@@ -9,11 +13,56 @@ pub fn split(registry: Registry, limit: Int) -> List<List<u32>> {
   records = List.filled_by(registry.records.size(), row => u32(row))
   if registry.pools.all(pool => pool.size() <= limit) { return [records] }
 
-  rows_by_file(cut.cut(Graph.new(registry, limit), records, limit))
+  graph = Graph.new(registry, limit)
+  groups = Groups.new(graph)
+  is_whole = List.filled_by(groups.count, group => groups.load_of(group).all(n => n <= limit))
+  to_cut = records.filter(record => not is_whole[groups.group_of[record]])
+  var placement = if to_cut.is_empty() {
+    Placement { file_of: List.filled(records.size, cut.nowhere), loads: [] }
+  } else {
+    cut.cut(graph, to_cut, limit)
+  }
+
+  file_of_group = place_whole_groups(groups, is_whole, limit, edit placement.loads)
+  var files = List.filled(placement.loads.size, List<u32>())
+  for record, group in groups.group_of {
+    file = if is_whole[group] { file_of_group[group] } else { placement.file_of[record] }
+    files[file - 1].push(u32(record))
+  }
+
+  files
 }
 
-fn rows_by_file(placement: Placement) -> List<List<u32>> {
-  var files = List.filled(placement.loads.size, List<u32>())
-  for row, file in placement.file_of { files[file - 1].push(u32(row)) }
-  files
+// Puts each group in the first file that has room, largest first, and returns each group's file.
+fn place_whole_groups(
+  groups: Groups,
+  is_whole: [Bool],
+  limit: Int,
+  edit loads: List<Load>,
+) -> List<cut.FileNumber> {
+  var order = List.filled_by(groups.count, group => u32(group))
+  order.retain(group => is_whole[group])
+  order.sort_by_int(group => -Int(groups.load_of(group).max() else panic("a graph has a pool")))
+
+  // Files only get fuller, so the search resumes where it ended for the last group of the same
+  // load.
+  var first_with_room = Map<List<u32>, Int>(), file_of = List.filled(groups.count, cut.nowhere)
+  for group in order {
+    needed = groups.load_of(group)
+    edit at = first_with_room.get_or_insert(needed, 0)
+    while at < loads.size and not has_room(loads[at], needed, limit) { at += 1 }
+    if at == loads.size { loads.push(List.filled(needed.size, 0)) }
+    for pool, count in needed { loads[at][pool] += count }
+    file_of[group] = u32(at + 1)
+  }
+
+  file_of
+}
+
+fn has_room(load: Load, needed: [u32], limit: Int) -> Bool {
+  for pool, count in needed {
+    if load[pool] + count > limit { return false }
+  }
+
+  true
 }

@@ -25,3 +25,64 @@ test "a pool that's exactly full isn't split" {
   expect split(registry, 3) == [[0, 1, 2, 3]]
   expect split(registry, 2) == [[0, 1, 3], [2]]
 }
+
+// Whether two records need the same entry of a pool that's too large for one file.
+fn are_linked(a: [List<model.Value>], b: [List<model.Value>], overflowing: [Int]) -> Bool {
+  overflowing.any(pool => a[pool].any(entry => b[pool].has(entry)))
+}
+
+test "records that are linked by shared entries stay together if they fit" (seed: u32) {
+  var rng = random.new(seed)
+  shape = model.random_shape(edit rng)
+
+  // Records are made in districts, whose texts mostly differ, and are then shuffled.
+  var records = List<model.Value>()
+  for _ in 0..6 {
+    district = rng.below(10)
+    for record in model.random_records(edit rng, shape, 4) {
+      records.push(record.map(text => "{district}{text}"))
+    }
+  }
+
+  rng.shuffle(edit records)
+  limit = 2 + rng.below(8)
+  if records.any(record => not fits(shape, [record], limit)) { return }
+
+  pools = model.needed(shape, records)
+  overflowing = List.filled_by(pools.size, pool => pool).filter(pool => pools[pool].size > limit)
+  needs = records.map(record => model.needed(shape, [record]))
+  for rows in split(model.registry_of(shape, records), limit) {
+    expect fits(shape, rows.map(row => records[row]), limit)
+    var checked = List<u32>()
+    for row in rows {
+      if checked.has(row) { continue }
+      var group: List<u32> = [row], at = 0
+      while at < group.size {
+        for other in 0..records.size {
+          if are_linked(needs[group[at]], needs[other], overflowing) {
+            group.push_unique(u32(other))
+          }
+        }
+
+        at += 1
+      }
+
+      if fits(shape, group.map(member => records[member]), limit) {
+        expect group.all(member => rows.has(member))
+      }
+
+      checked.extend(group)
+    }
+  }
+}
+
+test "small groups fill the room that large ones leave" {
+  // The towns have 1, 3, 1, 3 and 6 streets. Only York has to be cut.
+  var records = List<model.Value>()
+  for (town, streets) in [("Ayr", 1), ("Bath", 3), ("Deal", 1), ("Hull", 3), ("York", 6)] {
+    for street in 0..streets { records.push(["", "{street}", town]) }
+  }
+
+  expect split(model.registry_of([[], [0], [1]], records), 4)
+    == [[8, 9, 10, 11], [0, 4, 12, 13], [1, 2, 3], [5, 6, 7]]
+}

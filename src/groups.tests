@@ -1,0 +1,9 @@
+import ./model
+
+test "records are linked through other records, and through other pools" {
+  // 1 and 2 share a town, and 2 and 4 a category. 3 has a street of the same name in another town.
+  records = model.values(["1,Elm,Bath,a", "2,Oak,Bath,b", "3,Elm,Hull,c", "4,Ash,York,b"])
+  groups = Groups.new(Graph.new(model.registry_of(model.parcels, records), 1))
+  expect groups.count == 2 and groups.group_of == [0, 0, 1, 0]
+  expect groups.load_of(0) == [2, 3, 2] and groups.load_of(1) == [1, 1, 1]
+}
