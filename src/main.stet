@@ -5,6 +5,7 @@ import file_trees
 import io
 import parallel
 import system
+import ./audit { Fingerprint }
 import ./format
 import ./listing
 import ./merge
@@ -100,7 +101,7 @@ fn save(parts: [List<u8>], folder: Path) {
   }
 }
 
-fn write_out(registry: Registry, output: Output) {
+fn write_out(registry: Registry, expected: Fingerprint, output: Output) {
   files = split.split(registry, output.max_entries) catch e {
     message = "record {e.record + 1} alone needs more entries than --max-entries allows"
     fail Failure { trouble: :bad_input, message }
@@ -110,13 +111,24 @@ fn write_out(registry: Registry, output: Output) {
     format.encode(prune.self_contained(registry.pools, registry.records.select(rows)))
   })
 
+  if not audit.passes(parts, expected, output.max_entries) {
+    panic("the output failed its last check, so nothing was written")
+  }
+
   save(parts, output.out.path())
 }
 
 fn run(command: Command) {
   match command {
-    :merge(files, output) => write_out(merge.merge(load_all(files)), output)
-    :pack(file, output) => write_out(pack_file(file), output)
+    :merge(files, output) => {
+      inputs = load_all(files)
+      expected = audit.fingerprint(inputs)
+      write_out(merge.merge(inputs), expected, output)
+    }
+    :pack(file, output) => {
+      registry = pack_file(file)
+      write_out(registry, audit.fingerprint([registry]), output)
+    }
     :show(files) => show(load_all(files))
   }
 }
