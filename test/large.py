@@ -1,0 +1,121 @@
+#!/usr/bin/env python3
+"""Merges files with full-size pools through the built program, $PROGRAM, in an empty folder.
+
+The files are written and read here, from the description of the format, with none of its code.
+"""
+import glob
+import os
+import random
+import struct
+import subprocess
+import zlib
+from collections import Counter
+
+LIMIT = 65536
+
+# Each table's name, and the pools that it refers to. A value is its text and then its references.
+LAYOUT = [("towns", []), ("streets", [0]), ("owners", []), ("descriptions", []), ("parcels", [1, 2, 3])]
+
+
+def varint(n):
+    return bytes([n]) if n < 128 else bytes([n & 127 | 128]) + varint(n >> 7)
+
+
+def needed(records):
+    """Returns the sorted values of each pool that these records need, and then the records."""
+    tables = [set() for _ in LAYOUT[:-1]] + [records]
+    for number, (_, targets) in reversed(list(enumerate(LAYOUT))):
+        for column, pool in enumerate(targets, 1):
+            tables[pool].update(value[column] for value in tables[number])
+    return [sorted(pool) for pool in tables[:-1]] + [records]
+
+
+def write(path, records):
+    tables = needed(records)
+    out = b"POOL\x01" + bytes([len(LAYOUT) - 1])
+    for (name, targets), rows in zip(LAYOUT, tables):
+        out += bytes([len(name), *name.encode(), len(targets), *targets]) + varint(len(rows))
+        for column, pool in enumerate(targets, 1):
+            index = {value: i for i, value in enumerate(tables[pool])}
+            out += struct.pack(f"<{len(rows)}H", *(index[row[column]] for row in rows))
+        out += b"".join(varint(len(row[0])) for row in rows) + b"".join(row[0] for row in rows)
+    with open(path, "wb") as file:
+        file.write(out + struct.pack("<I", zlib.crc32(out)))
+
+
+def read(path):
+    """Returns the values of each pool, and then the records."""
+    with open(path, "rb") as file:
+        data = file.read()
+    assert data[:5] == b"POOL\x01" and data[-4:] == struct.pack("<I", zlib.crc32(data[:-4]))
+    at = 6
+
+    def take(size):
+        nonlocal at
+        at += size
+        return data[at - size : at]
+
+    def take_varint():
+        byte = take(1)[0]
+        return byte if byte < 128 else byte & 127 | take_varint() << 7
+
+    tables = []
+    for name, targets in LAYOUT:
+        assert take(take(1)[0]).decode() == name and list(take(take(1)[0])) == targets
+        rows = take_varint()
+        columns = [[tables[pool][i] for i in struct.unpack(f"<{rows}H", take(2 * rows))] for pool in targets]
+        sizes = [take_varint() for _ in range(rows)]
+        tables.append(list(zip([take(size) for size in sizes], *columns)))
+    assert at == len(data) - 4
+    return tables
+
+
+def merge(name, districts):
+    """Checks the rules of the spec, and returns how many entries each output's pools have."""
+    inputs = [f"{name}-{i}.pool" for i in range(len(districts))]
+    for path, records in zip(inputs, districts):
+        write(path, records)
+    subprocess.run([os.environ["PROGRAM"], "merge", *inputs, "-o", name], check=True)
+
+    outputs = [read(path) for path in sorted(glob.glob(f"{name}/*"))]
+    before = Counter(record for records in districts for record in records)
+    assert Counter(record for tables in outputs for record in tables[-1]) == before
+    assert all(tables == needed(tables[-1]) for tables in outputs)
+    return [[len(pool) for pool in tables[:-1]] for tables in outputs]
+
+
+def parcel(number, street, description):
+    street_value = (b"Street %d" % (street % 500), (b"Town %d" % (street // 500),))
+    return (b"P-%d" % number, street_value, (b"owner %d" % (number % 7),), (b"Plot %d" % description,))
+
+
+def test_the_limit():
+    first = [parcel(n, 0, n) for n in range(LIMIT)]
+    assert merge("full", [first, first[-9:]]) == [[1, 1, 7, LIMIT]]
+    assert merge("over", [first, [parcel(0, 0, LIMIT)]]) == [[1, 1, 7, LIMIT], [1, 1, 1, 1]]
+
+
+def test_shuffled_regions():
+    # Six regions of 30,000 descriptions and 20,000 streets each are scattered over eight inputs. A
+    # few records link them, and one description is used everywhere. Dividing the records in the
+    # order they come would take six files, and store the average description more than twice.
+    rng = random.Random(1)
+    records = []
+    for n in range(450_000):
+        region = n % 6
+        street = region * 20_000 + rng.randrange(20_000)
+        description = region * 30_000 + rng.randrange(30_000)
+        if n % 1001 == 0:
+            description = rng.randrange(180_000)
+        records.append(parcel(n, street, 0 if n % 19 == 0 else description))
+    rng.shuffle(records)
+
+    sizes = merge("regions", [records[i::8] for i in range(8)])
+    stored = sum(pools[3] for pools in sizes)
+    distinct = len({record[3] for record in records})
+    assert len(sizes) == 3 and stored < 1.05 * distinct, (sizes, distinct)
+
+
+if __name__ == "__main__":
+    test_the_limit()
+    test_shuffled_regions()
