@@ -4,11 +4,15 @@
 // Then, of the entries that it holds, it takes the one with the fewest users still to be placed,
 // and brings those in too. So rare entries are finished in one file, and common ones are left for
 // last.
+import bitset { BitSet }
 import ./graph { Graph, Node }
 
 // How many users in a row may fail to fit before a file stops following an entry. Without this, an
 // entry that most records use would have them all tried for every file.
 const max_misses = 256
+
+// Users are scattered in memory, so each is fetched this many visits early.
+const look_ahead = 8
 
 // Files are numbered from 1.
 pub type FileNumber = u32
@@ -26,7 +30,6 @@ type Entry {
   first_user: Size = 0,  // Its unfinished users are among `users[first_user..end_of_users]`.
   end_of_users: Size = 0,
   waiting: u32 = 0,  // How many they are. A record is finished when it's placed, an entry at 0.
-  held_by: FileNumber = nowhere,
   followed_by: FileNumber = nowhere,
 }
 
@@ -38,8 +41,9 @@ type Cutter {
   file_of: List<FileNumber>,
   file: FileNumber = 1,
   load: Load,
-  frontier: List<Deque<Node>>,  // The file's entries, by the bit width of their `waiting`.
-  added: List<Node> = [],
+  frontier: List<Deque<Node>>,     // The file's entries, by the bit width of their `waiting`.
+  held: List<Node> = [],           // The file's entries, in the order they were added.
+  is_held: BitSet = BitSet.new(),  // This is asked most often, and bits stay in the cache.
 }
 
 // Places these records, and any that are linked to them by shared entries. Others are left nowhere.
@@ -64,7 +68,7 @@ pub fn cut(graph: Graph, records: [u32], limit: Int) -> Placement fails RecordTo
 
 fn Cutter.new(graph: Graph, limit: Int) -> Cutter {
   var entries = List.filled(graph.entry_count(), Entry {}), total = 0
-  for node in 0..graph.node_count() {
+  for node in 0..graph.node_count {
     for need in graph.needs_of(node) { entries[need].waiting += 1 }
   }
 
@@ -75,7 +79,7 @@ fn Cutter.new(graph: Graph, limit: Int) -> Cutter {
   }
 
   var users = List.filled(total, u32(0))
-  for node in 0..graph.node_count() {
+  for node in 0..graph.node_count {
     for need in graph.needs_of(node) {
       users[entries[need].end_of_users] = u32(node)
       entries[need].end_of_users += 1
@@ -88,15 +92,27 @@ fn Cutter.new(graph: Graph, limit: Int) -> Cutter {
     entries,
     users,
     file_of: List.filled(graph.record_count(), nowhere),
-    load: List.filled(graph.pool_count, 0),
+    load: List.filled(graph.pool_count(), 0),
     frontier: List.filled(33, Deque<Node>()),
   }
 }
 
 // Returns the load of the file that it ends.
 fn Cutter.start_next_file(edit self) -> Load {
+  load = copy @load
+  @release_from(0)
   @file += 1
-  replace(edit @load, List.filled(@graph.pool_count, 0))
+  load
+}
+
+// Takes all but the first `kept` of its entries out of the current file.
+fn Cutter.release_from(edit self, kept: Size) {
+  for entry in @held[kept..] {
+    @is_held.remove(entry)
+    @load[@graph.pool_of[entry]] -= 1
+  }
+
+  @held.truncate(kept)
 }
 
 fn Cutter.next_in_frontier(edit self) -> Node? {
@@ -118,7 +134,11 @@ fn Cutter.follow(edit self, entry: Node, edit misses: Int) {
   if @entries[entry].followed_by == @file { return }
   @entries[entry].followed_by = @file
 
-  for at in @entries[entry].first_user..@entries[entry].end_of_users {
+  first = @entries[entry].first_user
+  end = @entries[entry].end_of_users
+  for at in first..min(first + look_ahead, end) { @prefetch(@users[at]) }
+  for at in first..end {
+    if at + look_ahead < end { @prefetch(@users[at + look_ahead]) }
     if misses >= max_misses or @entries[entry].waiting == 0 { return }
     if @visit(@users[at], edit misses) {
       // No later file has to step over a finished user.
@@ -128,6 +148,11 @@ fn Cutter.follow(edit self, entry: Node, edit misses: Int) {
       misses += 1
     }
   }
+}
+
+inline fn Cutter.prefetch(self, user: Node) {
+  @graph.needs_of(user).prefetch(0)
+  @file_of.prefetch(Int(user) - @graph.entry_count())
 }
 
 // Tries to finish a user, and returns true if it's finished.
@@ -147,32 +172,28 @@ fn Cutter.visit(edit self, user: Node, edit misses: Int) -> Bool {
 // Puts a record in the current file, or returns false and changes nothing if it doesn't fit.
 fn Cutter.place(edit self, record: Int) -> Bool {
   node = @graph.entry_count() + record
-  @added.clear()
+  held_before = @held.size
   if not @hold_needs(node) {
-    for entry in @added {
-      @entries[entry].held_by = nowhere
-      @load[@graph.pool_of[entry]] -= 1
-    }
-
+    @release_from(held_before)
     return false
   }
 
   @file_of[record] = @file
   @finish(node)
-  for i in 0..@added.size { @add_to_frontier(@added[i]) }
+  for i in held_before..@held.size { @add_to_frontier(@held[i]) }
   true
 }
 
-// Adds all that a node needs to the file, and lists it in `added`. Returns false if a pool fills
+// Adds all that a node needs to the file. Returns false if a pool fills
 // up.
 fn Cutter.hold_needs(edit self, node: Int) -> Bool {
   for need in @graph.needs_of(node) {
-    if @entries[need].held_by == @file { continue }
+    if @is_held.has(need) { continue }
     edit count = @load[@graph.pool_of[need]]
     if count == @limit { return false }
     count += 1
-    @entries[need].held_by = @file
-    @added.push(need)
+    @is_held.add(need)
+    @held.push(need)
     if not @hold_needs(need) { return false }
   }
 

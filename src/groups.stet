@@ -22,25 +22,25 @@ pub fn Groups.new(graph: Graph) -> Groups {
     if parents[entry] == entry {
       parents[entry] = u32(count)
       count += 1
-      loads.grow_by(graph.pool_count, 0)
+      loads.grow_by(graph.pool_count(), 0)
     } else {
       parents[entry] = parents[parents[entry]]
     }
 
-    loads[Int(parents[entry]) * graph.pool_count + graph.pool_of[entry]] += 1
+    loads[Int(parents[entry]) * graph.pool_count() + graph.pool_of[entry]] += 1
   }
 
   group_of = List.filled_by(graph.record_count(), record => {
     parents[graph.needs_of(graph.entry_count() + record)[0]]
   })
 
-  Groups { count, group_of, pool_count: graph.pool_count, loads }
+  Groups { count, group_of, pool_count: graph.pool_count(), loads }
 }
 
 // Returns a union-find forest, with a tree for each group. A root is its own parent.
 fn link_entries(graph: Graph) -> List<Node> {
   var parents = List.filled_by(graph.entry_count(), entry => u32(entry))
-  for node in 0..graph.node_count() {
+  for node in 0..graph.node_count {
     needs = graph.needs_of(node)
     first = if node < graph.entry_count() { u32(node) } else { needs[0] }
     for need in needs {
