@@ -31,3 +31,10 @@ test "merging matches the model" (seed: u32) {
 
   expect merge(inputs) == model.registry_of(shape, all)
 }
+
+test "inputs that take several rounds keep their order" {
+  count = each(batch_size, batch_size + 1, batch_size * batch_size + 1)
+  records = List.filled_by(count, i => model.values(["p{i},{i % 7},{i % 5},{i % 3}"])[0])
+  inputs = records.map(record => model.registry_of(model.parcels, [record]))
+  expect merge(inputs) == model.registry_of(model.parcels, records)
+}
