@@ -18,7 +18,7 @@
 import crc
 import cursor { Cursor }
 import leb128
-import ./tables { Column, Registry, Table, Texts }
+import ./tables { Column, Registry, Table, Texts, is_rectangular, resolves_in, rises }
 
 pub const max_entries = 1 << 16
 pub const max_pools = 255
@@ -70,7 +70,27 @@ fn write_table(table: Table, edit out: List<u8>) {
   out.extend(table.texts.bytes)
 }
 
+// Whether each pool is strictly sorted and not too large, and refers only to entries of earlier
+// pools.
+spec fn are_sound(pools: [Table]) -> Bool {
+  every number, pool in pools {
+    pool.size() <= 65_536
+      and is_rectangular(pool)
+      and resolves_in(pool, pools[..number])
+      and rises(pool)
+  }
+}
+
+spec fn is_sound(registry: Registry) -> Bool {
+  are_sound(registry.pools)
+    and is_rectangular(registry.records)
+    and resolves_in(registry.records, registry.pools)
+}
+
 pub fn decode(file: [u8]) -> Registry fails Damaged {
+  claim never panics
+  claim if succeeds { is_sound(result) }
+
   if not file.starts_with(magic) { fail :not_a_pool_file }
   if file.get(magic.size) is some(found) and found != version { fail :unknown_version }
   body = file.slice(magic.size + 1, file.size - 4) else fail :bad_checksum
@@ -80,8 +100,13 @@ pub fn decode(file: [u8]) -> Registry fails Damaged {
 }
 
 fn read_registry(body: [u8]) -> Registry {
+  claim never panics
+  claim if succeeds { is_sound(result) }
+
   var input = cursor.new(body), pools = List<Table>()
   for _ in 0..Int(input.u8()) {
+    invariant are_sound(pools)
+
     pool = read_table(edit input, pools)
     if pool.size() > max_entries { fail Damaged.pool_too_large }
     if not pool.is_sorted() { fail Damaged.unsorted_pool }
@@ -94,6 +119,9 @@ fn read_registry(body: [u8]) -> Registry {
 }
 
 fn read_table(edit input: Cursor, pools: [Table]) -> Table {
+  claim never panics
+  claim if succeeds { is_rectangular(result) and resolves_in(result, pools) }
+
   name = input.bytes(Int(input.u8())).utf8() else fail Damaged.bad_name
   if not is_free_name(name, pools) { fail Damaged.bad_name }
   targets = input.bytes(Int(input.u8()))
@@ -114,6 +142,9 @@ fn read_table(edit input: Cursor, pools: [Table]) -> Table {
 }
 
 fn read_texts(edit input: Cursor, rows: Size) -> Texts {
+  claim never panics
+  claim if succeeds { result.count() == rows }
+
   var ends = List<Size>(), end: Size = 0
   ends.reserve(rows)
   for _ in 0..rows {

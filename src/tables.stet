@@ -12,6 +12,7 @@ pub fn Texts.new() -> Texts { Texts {} }
 // `ends` says where each text stops in `bytes`.
 pub fn Texts.of(take bytes: List<u8>, take ends: List<Size>) -> Texts {
   proved require every i, end in ends { end <= bytes.size and (i == 0 or ends[i - 1] <= end) }
+  claim result.count() == (old ends).size
 
   Texts { bytes, ends }
 }
@@ -72,11 +73,43 @@ pub fn Table.select(self, rows: [u32]) -> Table {
   Table { name: @name, texts, columns }
 }
 
+// Whether each column has an index for every row.
+pub spec fn is_rectangular(table: Table) -> Bool {
+  every column in table.columns { column.indexes.size == table.size() }
+}
+
+// Whether each reference names an entry of one of these pools.
+pub spec fn resolves_in(table: Table, pools: [Table]) -> Bool {
+  every column in table.columns {
+    column.pool < pools.size and every index in column.indexes { index < pools[column.pool].size() }
+  }
+}
+
+// Whether one row is below another: by its text, or else at the first reference that differs.
+pub spec fn precedes(left: Table, left_row: Int, right: Table, right_row: Int) -> Bool {
+  left.texts.at(left_row) < right.texts.at(right_row)
+    or (left.texts.at(left_row) == right.texts.at(right_row) and any i in 0..left.columns.size {
+      left.columns[i].indexes[left_row] < right.columns[i].indexes[right_row] and every j in 0..i {
+        left.columns[j].indexes[left_row] == right.columns[j].indexes[right_row]
+      }
+    })
+}
+
+pub spec fn rises(table: Table) -> Bool {
+  every row in 1..table.size() { precedes(table, row - 1, table, row) }
+}
+
 pub type Order = before | same | after
 
 // Pools are sorted by text, and then by each reference in turn. What a reference names is in a
 // sorted pool too, so this is also the order of the values that the rows resolve to.
 pub fn compare(left: Table, left_row: Int, right: Table, right_row: Int) -> Order {
+  require 0 <= left_row < left.size(), 0 <= right_row < right.size()
+  require left.columns.size == right.columns.size
+  claim if is_rectangular(left) and is_rectangular(right) {
+    (result is :before) == precedes(left, left_row, right, right_row)
+  }
+
   left_text = left.texts.at(left_row)
   right_text = right.texts.at(right_row)
   if left_text != right_text {
@@ -96,7 +129,15 @@ pub fn compare(left: Table, left_row: Int, right: Table, right_row: Int) -> Orde
 
 // Whether each row comes strictly before the next, which rules out duplicates too.
 pub fn Table.is_sorted(self) -> Bool {
+  proved require is_rectangular(self)
+  claim never panics
+  claim if result {
+    every row in 1..@size() { @texts.at(row - 1) <= @texts.at(row) }
+  }
+
   for row in 1..@size() {
+    invariant every done in 1..row { precedes(self, done - 1, self, done) }
+
     if compare(self, row - 1, self, row) is not :before { return false }
   }
 
