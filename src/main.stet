@@ -14,6 +14,11 @@ import ./prune
 import ./split
 import ./tables { Registry }
 
+// Nothing is saved unless those very bytes have passed the audit, and there's no other way to
+// write.
+claim before save(parts, _) { audit.passes(files: parts) returned true }
+claim never uses files except [io.read, save]
+
 // Merges files whose records refer to sorted pools by two-byte indexes.
 data Options { command: Command }
 

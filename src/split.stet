@@ -10,6 +10,14 @@ import ./tables { Registry }
 // Returns the rows of each file's records, in order. No file needs more than `limit` entries of any
 // pool. The registry mustn't have duplicate or unused entries, or it might be split needlessly.
 pub fn split(registry: Registry, limit: Int) -> List<List<u32>> {
+  // No record is lost or doubled.
+  claim if succeeds {
+    every record in 0..registry.records.size() { copies(result, record) == 1 }
+  }
+
+  // There's one file if every pool fits in one.
+  claim if registry.pools.all(pool => pool.size() <= limit) { succeeds and result.size == 1 }
+
   records = List.filled_by(registry.records.size(), row => u32(row))
   if registry.pools.all(pool => pool.size() <= limit) { return [records] }
 
@@ -24,10 +32,26 @@ pub fn split(registry: Registry, limit: Int) -> List<List<u32>> {
   }
 
   file_of_group = place_whole_groups(groups, is_whole, limit, edit placement.loads)
-  var files = List.filled(placement.loads.size, List<u32>())
-  for record, group in groups.group_of {
-    file = if is_whole[group] { file_of_group[group] } else { placement.file_of[record] }
-    files[file - 1].push(u32(record))
+  file_of = List.filled_by(records.size, record => {
+    group = groups.group_of[record]
+    if is_whole[group] { file_of_group[group] } else { placement.file_of[record] }
+  })
+
+  rows_by_file(file_of, placement.loads.size)
+}
+
+spec fn copies(files: [List<u32>], record: Int) -> Int {
+  files.sum(rows => rows.count(row => row == record))
+}
+
+fn rows_by_file(file_of: [cut.FileNumber], file_count: Size) -> List<List<u32>> {
+  claim every record in 0..file_of.size { copies(result, record) == 1 }
+
+  var files = List.filled(file_count, List<u32>())
+  for at, file in file_of {
+    invariant every record in 0..file_of.size { copies(files, record) == Int(record < at) }
+
+    files[file - 1].push(u32(at))
   }
 
   files
