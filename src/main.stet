@@ -123,16 +123,27 @@ fn write_out(registry: Registry, expected: Fingerprint, output: Output) {
   save(parts, output.out.path())
 }
 
+// Rows are numbered with four bytes while they're merged and split.
+fn check_row_count(inputs: [Registry]) {
+  rows = inputs.sum(input => input.records.size() + input.pools.sum(pool => pool.size()))
+  if u32.of(rows) is none {
+    message = "the input has more than 4,294,967,295 records and entries"
+    fail Failure { trouble: :bad_input, message }
+  }
+}
+
 fn run(command: Command) {
   match command {
     :merge(files, output) => {
       inputs = load_all(files)
+      check_row_count(inputs)
       expected = audit.fingerprint(inputs)
       write_out(merge.merge(inputs), expected, output)
     }
     :pack(file, output) => {
-      registry = pack_file(file)
-      write_out(registry, audit.fingerprint([registry]), output)
+      inputs = [pack_file(file)]
+      check_row_count(inputs)
+      write_out(inputs[0], audit.fingerprint(inputs), output)
     }
     :show(files) => show(load_all(files))
   }
