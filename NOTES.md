@@ -16,3 +16,19 @@
 5. The output is split only when everything can't fit in one file.
 6. A damaged input is refused. It never crashes the program, and is never merged.
 7. The output is there whole or not at all, and no existing file is changed.
+
+## Other rules
+- All inputs need the same layout: the same table names and references, in the same order.
+- A pool refers only to pools before it, so never to itself. A reference is never absent.
+- Pools are sorted by their texts' bytes, and then by each reference. Texts that differ in any byte,
+  as in case or spacing, are different entries.
+- An input may have unused entries, which are dropped and never cause a split. One whose pool is out
+  of order or has a duplicate is refused as damaged.
+- Within an output, records keep the order of the inputs. The same inputs give the same bytes.
+- Sharing an entry keeps records together only if its pool overflows, or refers to one that does.
+- Inputs with no records give one file, with empty pools.
+- A record that alone needs more entries than `--max-entries` allows is refused. Its number in the
+  message counts from 1, through all the inputs.
+- The format allows 255 pools, and 255 references in a row. One run takes up to 4,294,967,295 records
+  and entries in all.
+- A run that's killed may leave a folder .partial-tree-of-FOLDER, which the next run to FOLDER removes.

@@ -18,6 +18,24 @@ expect_text() {
   grep -qF -- "$2" "$1" || { echo "expected '$2' in $1, but got: $(cat "$1")"; exit 1; }
 }
 
+# The README's examples.
+examples=$(dirname "$0")/../examples
+expect_exit 0 "$PROGRAM" pack "$examples/north.txt" -o north
+expect_exit 0 "$PROGRAM" pack "$examples/south.txt" -o south
+{ cat "$examples/north.txt"; tail -n 3 "$examples/south.txt"; } > expected
+
+expect_exit 0 "$PROGRAM" merge north/* south/* -o all
+[ "$(ls all)" = part-0001.pool ]
+"$PROGRAM" show all/* | diff expected -
+
+expect_exit 0 "$PROGRAM" merge north/* south/* -o split --max-entries 3
+[ "$(ls split | wc -l)" -eq 2 ]
+sort expected > sorted
+"$PROGRAM" show split/* | sort | diff sorted -
+
+expect_exit 3 "$PROGRAM" merge north/* -o all
+expect_text err 'already exists'
+
 echo 'a list of parcels' > in
 expect_exit 1 "$PROGRAM" merge in -o merged
 expect_text err "isn't a pooled record file"
