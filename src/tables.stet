@@ -21,8 +21,19 @@ pub fn Texts.count(self) -> Size { @ends.size }
 
 pub fn Texts.at(self, row: Int) -> [u8] {
   require 0 <= row < @count()
+  claim result == @text(row)
 
   @bytes[if row == 0 { 0 } else { @ends[row - 1] }..@ends[row]]
+}
+
+// What `at` returns, for claims. Past the end it's empty.
+pub spec fn Texts.text(self, row: Int) -> [u8] {
+  opaque
+  if 0 <= row < @ends.size {
+    @bytes[if row == 0 { 0 } else { @ends[row - 1] }..@ends[row]]
+  } else {
+    []
+  }
 }
 
 pub fn Texts.push(edit self, text: [u8]) {
@@ -44,6 +55,22 @@ pub data Column { pool: Size, indexes: List<u32> = [] }
 pub data Table { name: Text, texts: Texts = Texts.new(), columns: List<Column> }
 
 pub fn Table.size(self) -> Size { @texts.count() }
+
+// One row of a table, for claims: its text, and its index in each column.
+pub spec data Row { text: List<u8>, indexes: List<Int> }
+
+pub spec fn Column.index(self, row: Int) -> Int {
+  if 0 <= row < @indexes.size { @indexes[row] } else { 0 }
+}
+
+pub spec fn Table.row(self, row: Int) -> Row {
+  opaque
+
+  claim result.text == @texts.text(row) and result.indexes.size == @columns.size
+  claim every i in 0..@columns.size { result.indexes[i] == @columns[i].index(row) }
+
+  Row { text: @texts.text(row), indexes: @columns.map(column => column.index(row)) }
+}
 
 // Returns a table with the same name and columns, and no rows.
 pub fn Table.emptied(self) -> Table {
@@ -86,17 +113,27 @@ pub spec fn resolves_in(table: Table, pools: [Table]) -> Bool {
 }
 
 // Whether one row is below another: by its text, or else at the first reference that differs.
-pub spec fn precedes(left: Table, left_row: Int, right: Table, right_row: Int) -> Bool {
-  left.texts.at(left_row) < right.texts.at(right_row)
-    or (left.texts.at(left_row) == right.texts.at(right_row) and any i in 0..left.columns.size {
-      left.columns[i].indexes[left_row] < right.columns[i].indexes[right_row] and every j in 0..i {
-        left.columns[j].indexes[left_row] == right.columns[j].indexes[right_row]
-      }
+pub spec fn precedes(left: Row, right: Row) -> Bool {
+  opaque
+  left.text < right.text
+    or (left.text == right.text and any i in 0..min(left.indexes.size, right.indexes.size) {
+      left.indexes[i] < right.indexes[i] and every j in 0..i { left.indexes[j] == right.indexes[j] }
     })
 }
 
+pub proof fn precedes_is_strict(a: Row, b: Row) {
+  claim if precedes(a, b) { a != b and not precedes(b, a) }
+}
+
+pub proof fn precedes_is_transitive(a: Row, b: Row, c: Row) {
+  claim if precedes(a, b) and precedes(b, c) { precedes(a, c) }
+}
+
+// Whether each row is below all that follow it. So they're sorted, and no two are equal.
 pub spec fn rises(table: Table) -> Bool {
-  every row in 1..table.size() { precedes(table, row - 1, table, row) }
+  every later in 0..table.size() {
+    every earlier in 0..later { precedes(table.row(earlier), table.row(later)) }
+  }
 }
 
 pub type Order = before | same | after
@@ -107,7 +144,11 @@ pub fn compare(left: Table, left_row: Int, right: Table, right_row: Int) -> Orde
   require 0 <= left_row < left.size(), 0 <= right_row < right.size()
   require left.columns.size == right.columns.size
   claim if is_rectangular(left) and is_rectangular(right) {
-    (result is :before) == precedes(left, left_row, right, right_row)
+    match result {
+      :before => precedes(left.row(left_row), right.row(right_row))
+      :same => left.row(left_row) == right.row(right_row)
+      :after => precedes(right.row(right_row), left.row(left_row))
+    }
   }
 
   left_text = left.texts.at(left_row)
@@ -131,12 +172,19 @@ pub fn compare(left: Table, left_row: Int, right: Table, right_row: Int) -> Orde
 pub fn Table.is_sorted(self) -> Bool {
   proved require is_rectangular(self)
   claim never panics
-  claim if result {
-    every row in 1..@size() { @texts.at(row - 1) <= @texts.at(row) }
-  }
+  claim result == rises(self)
 
   for row in 1..@size() {
-    invariant every done in 1..row { precedes(self, done - 1, self, done) }
+    invariant every later in 0..row {
+      every earlier in 0..later { precedes(@row(earlier), @row(later)) }
+    }
+
+    proof precedes_is_strict(@row(row - 1), @row(row))
+    prove every earlier in 0..row - 1 {
+      if precedes(@row(row - 1), @row(row)) { precedes(@row(earlier), @row(row)) }
+    } by {
+      precedes_is_transitive(@row(earlier), @row(row - 1), @row(row))
+    }
 
     if compare(self, row - 1, self, row) is not :before { return false }
   }
