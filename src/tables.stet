@@ -6,12 +6,14 @@
 // Byte strings, stored end to end.
 pub type Texts { pub readonly bytes: List<u8> = [], ends: List<Size> = [] }
   claim every i, end in @ends { end <= @bytes.size and (i == 0 or @ends[i - 1] <= end) }
+  claim @bytes.size == (@ends.last() else 0)
 
 pub fn Texts.new() -> Texts { Texts {} }
 
 // `ends` says where each text stops in `bytes`.
 pub fn Texts.of(take bytes: List<u8>, take ends: List<Size>) -> Texts {
   proved require every i, end in ends { end <= bytes.size and (i == 0 or ends[i - 1] <= end) }
+  proved require bytes.size == (ends.last() else 0)
   claim result.count() == (old ends).size
 
   Texts { bytes, ends }
@@ -38,12 +40,19 @@ pub spec fn Texts.text(self, row: Int) -> [u8] {
 
 pub fn Texts.push(edit self, text: [u8]) {
   claim @count() == (old self).count() + 1
+  claim every row in 0..(old self).count() { @text(row) == (old self).text(row) }
+  claim @text((old self).count()) == text
 
   @bytes.extend(text)
   @ends.push(@bytes.size)
 }
 
 pub fn Texts.append(edit self, more: Texts) {
+  spec had = (old self).count()
+  claim @count() == had + more.count()
+  claim every row in 0..had { @text(row) == (old self).text(row) }
+  claim every row in 0..more.count() { @text(had + row) == more.text(row) }
+
   start = @bytes.size
   @bytes.extend(more.bytes)
   for end in more.ends { @ends.push(start + end) }
@@ -72,8 +81,17 @@ pub spec fn Table.row(self, row: Int) -> Row {
   Row { text: @texts.text(row), indexes: @columns.map(column => column.index(row)) }
 }
 
+// Whether two tables have the same name, and their columns refer to the same pools.
+pub spec fn have_same_layout(a: Table, b: Table) -> Bool {
+  a.name == b.name
+    and a.columns.size == b.columns.size
+    and every i in 0..a.columns.size { a.columns[i].pool == b.columns[i].pool }
+}
+
 // Returns a table with the same name and columns, and no rows.
 pub fn Table.emptied(self) -> Table {
+  claim have_same_layout(result, self) and is_rectangular(result) and result.size() == 0
+
   Table { name: @name, columns: @columns.map(column => Column { pool: column.pool }) }
 }
 
@@ -91,6 +109,9 @@ pub fn Table.append(edit self, from: Table) {
 
 // Returns a table of just these rows. Their references are unchanged.
 pub fn Table.select(self, rows: [u32]) -> Table {
+  claim have_same_layout(result, self) and is_rectangular(result) and result.size() == rows.size
+  claim every at, row in rows { row < @size() and result.row(at) == @row(row) }
+
   var texts = Texts.new()
   for row in rows { texts.push(@texts.at(row)) }
   columns = @columns.map(column => {
