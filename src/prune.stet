@@ -1,55 +1,154 @@
 // Makes a set of records self-contained, with exactly the pool entries that they need.
+part proofs/prune
+
 import bitset { BitSet }
-import ./tables { Registry, Table }
+import ./meaning {
+  are_alike, ascends, is_linked, is_linked_at, is_sound, is_used, lands_in, records_of, refers_to,
+  tables_of, translated, uses_every_entry, value_of,
+}
+import ./ranks { Ranks }
+import ./tables { Registry, Table, have_same_layout, is_rectangular, rises }
 
 // `records` refers to `pools`. In the result it refers to the entries that are kept, which stay in
 // their order.
 pub fn self_contained(pools: [Table], take records: Table) -> Registry {
+  spec all = pools + [old records]
+  proved require is_linked(all) and every pool in pools { rises(pool) }
+  claim is_sound(result) and uses_every_entry(result) and are_alike(tables_of(result), all)
+  claim result.records.size() == (old records).size()
+  claim every row, value in records_of(result) { value == value_of(all, pools.size, row) }
+
+  var kept = pools.map(pool => pool.emptied()), ranks = pools.map(_ => Ranks.of([]))
+  kept.push(records)
+
   // Pools are visited last to first, so that all of a pool's users are known when it's reached.
-  var kept: List<Table> = [records]
-  for number, pool in reverse pools {
-    used = used_entries(kept, number)
-    if used.count() == pool.size() {
-      kept.push(pool)
-    } else {
-      renumber(edit kept, number, used.key())
-      kept.push(pool.select(used.list().map(index => u32(index))))
+  for number in reverse 0..pools.size {
+    invariant kept.size == all.size
+      and ranks.size == pools.size
+      and identical(kept[pools.size], old records)
+    invariant every done in number..pools.size {
+      is_selection(kept[done], pools[done], ranks[done].members)
+    }
+
+    invariant every done in number..pools.size { lists_used(kept, done, ranks[done].members) }
+
+    spec before = kept
+    prove is_linked_at(all, number)
+    prove every user in number + 1..kept.size { stays_within(kept[user], all) } by {
+      prove is_linked_at(all, user)
+      if user < pools.size {
+        selection_stays_within(kept[user], all, user, ranks[user].members)
+      }
+    }
+
+    rows = used_entries(kept, number)
+    prove every row in rows { row < pools[number].size() }
+    kept[number] = kept_rows(pools[number], rows)
+    ranks[number] = Ranks.of(rows)
+    prove every done in number..pools.size { lists_used(kept, done, ranks[done].members) } by {
+      lists_used_ignores_earlier(before, kept, done, ranks[done].members)
     }
   }
 
-  kept.reverse()
+  spec selected = kept
+  spec maps = ranks.map(each => each.members)
+  prove every number in 0..kept.size {
+    is_rectangular(kept[number]) and have_same_layout(kept[number], all[number])
+  } by {
+    prove is_linked_at(all, number)
+  }
+
+  prove every number in 0..kept.size { is_covered(kept[number], maps) } by {
+    prove is_linked_at(all, number)
+    used_is_covered(kept, maps, number)
+  }
+
+  for number in 0..kept.size {
+    invariant kept.size == selected.size
+    invariant every done in 0..number { is_renumbered(kept[done], selected[done], maps) }
+    invariant every left in number..kept.size { identical(kept[left], selected[left]) }
+
+    renumber(edit kept[number], pools, ranks)
+  }
+
+  proof pruning_is_right(all, selected, kept, maps)
+  spec pruned = kept
   renumbered = kept.remove(pools.size)
+  prove identical(kept + [renumbered], pruned)
   Registry { pools: kept, records: renumbered }
 }
 
-fn used_entries(users: [Table], pool: Int) -> BitSet {
+fn used_entries(all: [Table], pool: Size) -> List<u32> {
+  claim lists_used(all, pool, result)
+
   var used = BitSet.new()
-  for table in users {
-    for column in table.columns {
-      if column.pool != pool { continue }
-      for index in column.indexes { used.add(index) }
-    }
-  }
-
-  used
-}
-
-// An entry's new index is the number of used entries before it. That's counted from the bits, since
-// a table of indexes would be as long as the merged pool, and each output file would need its own.
-simd fn renumber(edit users: [Table], pool: Int, used: [u64]) {
-  var used_before = List<Int>(), total = 0
-  for word in used {
-    used_before.push(total)
-    total += word.count_ones()
-  }
-
-  for edit table in users {
-    for edit column in table.columns {
-      if column.pool != pool { continue }
-      for edit index in column.indexes {
-        lower_bits = used[index / 64] & ((u64(1) << (index % 64)) - 1)
-        index = u32(used_before[index / 64] + lower_bits.count_ones())
+  for number in pool + 1..all.size {
+    invariant every entry: u32 {
+      used.has(entry) == any done in 0..number {
+        done > pool and done < all.size and refers_to(all[done], pool, entry)
       }
     }
+
+    mark_used(all[number], pool, edit used)
   }
+
+  used.list().map(index => u32(index))
+}
+
+fn mark_used(table: Table, pool: Size, edit used: BitSet) {
+  claim every entry: u32 {
+    used.has(entry) == ((old used).has(entry) or refers_to(table, pool, entry))
+  }
+
+  for column in table.columns {
+    if column.pool != pool { continue }
+    for index in column.indexes { used.add(index) }
+  }
+}
+
+fn kept_rows(pool: Table, rows: [u32]) -> Table {
+  proved require is_rectangular(pool) and ascends(rows) and every row in rows { row < pool.size() }
+  claim is_selection(result, pool, rows)
+
+  proof all_rows_are_in_place(rows, pool.size())
+  if rows.size == pool.size() { pool } else { pool.select(rows) }
+}
+
+// An entry's new index is the number of kept entries before it.
+simd fn renumber(edit table: Table, pools: [Table], ranks: [Ranks]) {
+  spec maps = ranks.map(each => each.members)
+  proved require is_rectangular(table) and is_covered(table, maps) and pools.size == ranks.size
+  proved require every number, pool in pools {
+    ascends(maps[number]) and every row in maps[number] { row < pool.size() }
+  }
+
+  claim is_renumbered(table, old table, maps)
+
+  for i in 0..table.columns.size {
+    invariant identical(table.texts, (old table).texts) and have_same_layout(table, old table)
+    invariant every done in 0..i {
+      are_positions(
+        table.columns[done].indexes,
+        (old table).columns[done].indexes,
+        maps[table.columns[done].pool],
+      )
+    }
+
+    invariant every left in i..table.columns.size {
+      identical(table.columns[left], (old table).columns[left])
+    }
+
+    pool = table.columns[i].pool
+    renumber_column(edit table.columns[i].indexes, pools[pool].size(), ranks[pool])
+  }
+}
+
+inline fn renumber_column(edit indexes: [u32], pool_size: Size, kept: Ranks) {
+  proved require ascends(kept.members) and every row in kept.members { row < pool_size }
+  proved require every index in indexes { kept.members.has(index) }
+  claim are_positions(indexes, old indexes, kept.members)
+
+  proof all_rows_are_in_place(kept.members, pool_size)
+  if kept.members.size == pool_size { return }
+  for edit index in indexes { index = kept.position_of(index) }
 }
