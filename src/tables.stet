@@ -97,6 +97,12 @@ pub fn Table.emptied(self) -> Table {
 
 // Adds a row of another table that has the same columns.
 pub fn Table.push_row(edit self, from: Table, row: Int) {
+  proved require is_rectangular(self) and @columns.size == from.columns.size
+  spec had = (old self).size()
+  claim have_same_layout(self, old self) and is_rectangular(self) and @size() == had + 1
+  claim every earlier in 0..had { @row(earlier) == (old self).row(earlier) }
+  claim @row(had) == from.row(row)
+
   @texts.push(from.texts.at(row))
   for i, column in from.columns { @columns[i].indexes.push(column.indexes[row]) }
 }
@@ -148,6 +154,24 @@ pub proof fn precedes_is_strict(a: Row, b: Row) {
 
 pub proof fn precedes_is_transitive(a: Row, b: Row, c: Row) {
   claim if precedes(a, b) and precedes(b, c) { precedes(a, c) }
+}
+
+pub proof fn precedes_is_total(a: Row, b: Row) {
+  require a.indexes.size == b.indexes.size
+  claim precedes(a, b) or a == b or precedes(b, a)
+
+  if range_list(0, a.indexes.size).find_where(i => a.indexes[i] != b.indexes[i]) is some(first) {
+    prove a.indexes[first] != b.indexes[first]
+    prove every i in 0..first { a.indexes[i] == b.indexes[i] } by {
+      prove range_list(0, a.indexes.size)[i] == i
+    }
+  } else {
+    prove every i in 0..a.indexes.size { a.indexes[i] == b.indexes[i] } by {
+      prove range_list(0, a.indexes.size)[i] == i
+    }
+
+    prove a.indexes == b.indexes
+  }
 }
 
 // Whether each row is below all that follow it. So they're sorted, and no two are equal.
