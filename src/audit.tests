@@ -31,6 +31,6 @@ test "a pool that's too large, unsorted or has an unused entry is caught" {
 
   var unsorted = district([p1, p2])
   unsorted.pools[2] = unsorted.pools[2].select([1, 0])
-  unsorted.translate(2, [1, 0])
+  unsorted.records.columns[1].indexes.reverse()
   expect model.records_of(unsorted) == model.values([p1, p2]) and not accepts([unsorted])
 }

@@ -18,6 +18,7 @@
 import crc
 import cursor { Cursor }
 import leb128
+import ./meaning { is_sound, is_within_limit }
 import ./tables { Column, Registry, Table, Texts, is_rectangular, resolves_in, rises }
 
 pub const max_entries = 1 << 16
@@ -81,15 +82,9 @@ spec fn are_sound(pools: [Table]) -> Bool {
   }
 }
 
-spec fn is_sound(registry: Registry) -> Bool {
-  are_sound(registry.pools)
-    and is_rectangular(registry.records)
-    and resolves_in(registry.records, registry.pools)
-}
-
 pub fn decode(file: [u8]) -> Registry fails Damaged {
   claim never panics
-  claim if succeeds { is_sound(result) }
+  claim if succeeds { is_sound(result) and is_within_limit(result, 65_536) }
 
   if not file.starts_with(magic) { fail :not_a_pool_file }
   if file.get(magic.size) is some(found) and found != version { fail :unknown_version }
@@ -101,7 +96,7 @@ pub fn decode(file: [u8]) -> Registry fails Damaged {
 
 fn read_registry(body: [u8]) -> Registry {
   claim never panics
-  claim if succeeds { is_sound(result) }
+  claim if succeeds { is_sound(result) and is_within_limit(result, 65_536) }
 
   var input = cursor.new(body), pools = List<Table>()
   for _ in 0..Int(input.u8()) {
@@ -115,7 +110,12 @@ fn read_registry(body: [u8]) -> Registry {
 
   records = read_table(edit input, pools)
   if not input.is_at_end() { fail Damaged.trailing_bytes }
-  Registry { pools, records }
+  registry = Registry { pools, records }
+  prove every number in 0..registry.pools.size + 1 {
+    meaning.is_linked_at(meaning.tables_of(registry), number)
+  }
+
+  registry
 }
 
 fn read_table(edit input: Cursor, pools: [Table]) -> Table {

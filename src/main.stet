@@ -8,6 +8,7 @@ import system
 import ./audit { Fingerprint }
 import ./format
 import ./listing
+import ./meaning { is_sound }
 import ./merge
 import ./pack
 import ./prune
@@ -58,14 +59,19 @@ fn bad_input(file: cli.File, problem: Str) -> Failure {
 }
 
 fn load(file: cli.File) -> Registry {
+  claim if succeeds { is_sound(result) }
+
   contents = read_file(file)
   format.decode(contents) catch damage { fail bad_input(file, damage.message) }
 }
 
 fn load_all(files: Files) -> List<Registry> {
+  claim if succeeds {
+    result.size == files.size and merge.can_merge(result, result[0])
+  }
+
   inputs = cores.map(files, file => load(file))
-  layout = inputs[0].layout()
-  if inputs.find_where(input => input.layout() != layout) is some(odd) {
+  if inputs.find_where(input => not input.has_layout_of(inputs[0])) is some(odd) {
     fail bad_input(files[odd], "its pools or columns differ from those of {files[0].text()}")
   }
 

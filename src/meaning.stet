@@ -1,7 +1,7 @@
 // What the records of a registry mean, and the spec's rules in those terms. Only claims use this.
 //
 // A registry is taken here as one list of tables: its pools, and then its records.
-import ./tables { Registry, Row, Table, have_same_layout, is_rectangular, precedes, rises }
+import ./tables { Registry, Table, have_same_layout, is_rectangular, rises }
 
 pub spec fn tables_of(registry: Registry) -> [Table] { registry.pools + [registry.records] }
 
@@ -84,6 +84,10 @@ pub spec fn is_sound(registry: Registry) -> Bool {
   is_linked(tables_of(registry)) and every pool in registry.pools { rises(pool) }
 }
 
+pub spec fn is_within_limit(registry: Registry, limit: Int) -> Bool {
+  every pool in registry.pools { pool.size() <= limit }
+}
+
 pub spec fn refers_to(table: Table, pool: Int, entry: Int) -> Bool {
   any column in table.columns {
     column.pool == pool and any index in column.indexes { index == entry }
@@ -105,94 +109,49 @@ pub spec fn are_alike(a: [Table], b: [Table]) -> Bool {
   a.size == b.size and every number in 0..a.size { have_same_layout(a[number], b[number]) }
 }
 
-// ## Translation
-//
-// `maps` has a translation table for each pool, which gives a new index for each old one.
+pub proof fn alike_in_parts(a: Registry, b: Registry) {
+  require are_alike(tables_of(a), tables_of(b))
+  claim a.pools.size == b.pools.size and have_same_layout(a.records, b.records)
+  claim every number, pool in a.pools { have_same_layout(pool, b.pools[number]) }
 
-pub spec fn new_index(maps: [List<u32>], pool: Int, index: Int) -> Int {
-  if 0 <= pool < maps.size and 0 <= index < maps[pool].size { maps[pool][index] } else { 0 }
-}
-
-// A row, with each of its references translated.
-pub spec fn translated(table: Table, row: Int, maps: [List<u32>]) -> Row {
-  opaque
-
-  claim result.text == table.texts.text(row) and result.indexes.size == table.columns.size
-  claim every i, column in table.columns {
-    result.indexes[i] == new_index(maps, column.pool, column.index(row))
-  }
-
-  Row {
-    text: table.texts.text(row),
-    indexes: table.columns.map(column => new_index(maps, column.pool, column.index(row))),
+  prove have_same_layout(tables_of(a)[a.pools.size], tables_of(b)[a.pools.size])
+  prove every number in 0..a.pools.size {
+    have_same_layout(tables_of(a)[number], tables_of(b)[number])
   }
 }
 
-// Whether each row of `from`, once it's translated, is in `to` at the place that `places` gives.
-pub spec fn lands_in(from: Table, to: Table, places: [u32], maps: [List<u32>]) -> Bool {
-  places.size == from.size() and every row, place in places {
-    place < to.size() and to.row(place) == translated(from, row, maps)
-  }
+// Whether it's sound, and has nothing that its records don't need.
+pub spec fn is_tidy(registry: Registry) -> Bool {
+  is_sound(registry) and uses_every_entry(registry)
 }
 
-pub spec fn ascends(indexes: [u32]) -> Bool {
-  every j in 0..indexes.size {
-    every i in 0..j { indexes[i] < indexes[j] }
-  }
-}
+pub spec fn all_records(registries: [Registry]) -> [Value] { registries.flat_map(records_of) }
 
-// If each earlier pool lands where its translation table says, a translated row has its old value.
-pub proof fn translating_keeps_value(
-  from: [Table],
-  to: [Table],
-  maps: [List<u32>],
-  number: Int,
-  row: Int,
-  place: Int,
-) {
-  require is_linked(from), are_alike(from, to), 0 <= number < from.size, number <= maps.size
-  require every pool in 0..number { lands_in(from[pool], to[pool], maps[pool], maps) }
-  require 0 <= row < from[number].size(),
-    to[number].row(place) == translated(from[number], row, maps)
+// A row's value depends only on that row and the tables before it.
+pub proof fn later_rows_are_ignored(a: [Table], b: [Table], number: Int, row: Int) {
+  require 0 <= number < min(a.size, b.size),
+    every earlier in 0..number { identical(a[earlier], b[earlier]) }
+  require every table in 0..number + 1 {
+    every column in a[table].columns { column.pool < table }
+  }
+
+  require have_same_layout(a[number], b[number]), a[number].row(row) == b[number].row(row)
   decreases number
-  claim value_of(to, number, place) == value_of(from, number, row)
+  claim value_of(a, number, row) == value_of(b, number, row)
 
-  prove is_linked_at(from, number)
-  prove every i, column in from[number].columns {
-    value_of(to, column.pool, to[number].columns[i].index(place))
-      == value_of(from, column.pool, column.index(row))
+  prove every column in a[number].columns {
+    value_of(a, column.pool, column.index(row)) == value_of(b, column.pool, column.index(row))
   } by {
-    translating_keeps_value(
-      from,
-      to,
-      maps,
-      column.pool,
-      column.index(row),
-      to[number].columns[i].index(place),
-    )
+    later_rows_are_ignored(a, b, column.pool, column.index(row))
   }
 
-  value_is(from, number, row)
-  value_is(to, number, place)
-  prove value_of(to, number, place).parts == value_of(from, number, row).parts
-}
-
-// Translation tables that keep the order of indexes keep the order of rows.
-pub proof fn translating_keeps_order(table: Table, maps: [List<u32>], a: Int, b: Int) {
-  require every column in table.columns {
-    column.pool < maps.size
-      and ascends(maps[column.pool])
-      and column.index(a) < maps[column.pool].size
-      and column.index(b) < maps[column.pool].size
+  value_is(a, number, row)
+  value_is(b, number, row)
+  prove every i, column in a[number].columns {
+    column.index(row) == b[number].columns[i].index(row)
+  } by {
+    prove a[number].row(row).indexes[i] == b[number].row(row).indexes[i]
   }
 
-  claim precedes(translated(table, a, maps), translated(table, b, maps))
-    == precedes(table.row(a), table.row(b))
-
-  prove every i in 0..table.columns.size {
-    (translated(table, a, maps).indexes[i] < translated(table, b, maps).indexes[i])
-        == (table.row(a).indexes[i] < table.row(b).indexes[i])
-      and (translated(table, a, maps).indexes[i] == translated(table, b, maps).indexes[i])
-        == (table.row(a).indexes[i] == table.row(b).indexes[i])
-  }
+  prove value_of(a, number, row).parts == value_of(b, number, row).parts
 }

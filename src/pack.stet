@@ -2,6 +2,7 @@
 import codec
 import ./format
 import ./tables { Column, Registry, Table }
+import ./translation
 
 pub table Problem  | message: Str {
   bad_heading      | "expected 'pool NAME POOL...' or 'records NAME POOL...'"
@@ -121,16 +122,18 @@ fn unescape(field: [u8]) -> List<u8> fails Problem {
 // An entry's place depends on the final indexes of what it refers to, so the order of pools
 // matters.
 fn sort_pools(take registry: Registry) -> Registry {
-  for number in 0..registry.pools.size {
-    pool = registry.pools[number]
+  var maps = List<List<u32>>()
+  for edit pool in registry.pools {
+    translation.translate(edit pool, maps)
     var order = List.filled_by(pool.size(), row => u32(row))
     order.sort_with((a, b) => tables.compare(pool, a, pool, b) is :before)
 
-    var translation = List.filled(order.size, u32(0))
-    for position, row in order { translation[row] = u32(position) }
-    registry.pools[number] = pool.select(order)
-    registry.translate(number, translation)
+    var places = List.filled(order.size, u32(0))
+    for place, row in order { places[row] = u32(place) }
+    pool = pool.select(order)
+    maps.push(places)
   }
 
+  translation.translate(edit registry.records, maps)
   registry
 }

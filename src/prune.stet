@@ -3,18 +3,28 @@ part proofs/prune
 
 import bitset { BitSet }
 import ./meaning {
-  are_alike, ascends, is_linked, is_linked_at, is_sound, is_used, lands_in, records_of, refers_to,
-  tables_of, translated, uses_every_entry, value_of,
+  are_alike, is_linked, is_linked_at, is_sound, is_tidy, is_used, records_of, refers_to, tables_of,
+  value_of,
 }
 import ./ranks { Ranks }
 import ./tables { Registry, Table, have_same_layout, is_rectangular, rises }
+import ./translation { ascends, lands_in, translated }
+
+// Drops the entries that no record needs.
+pub fn pruned(take registry: Registry) -> Registry {
+  proved require is_sound(registry)
+  claim is_tidy(result) and are_alike(tables_of(result), tables_of(old registry))
+  claim records_of(result) == records_of(old registry)
+
+  self_contained(registry.pools, registry.records)
+}
 
 // `records` refers to `pools`. In the result it refers to the entries that are kept, which stay in
 // their order.
 pub fn self_contained(pools: [Table], take records: Table) -> Registry {
   spec all = pools + [old records]
   proved require is_linked(all) and every pool in pools { rises(pool) }
-  claim is_sound(result) and uses_every_entry(result) and are_alike(tables_of(result), all)
+  claim is_tidy(result) and are_alike(tables_of(result), all)
   claim result.records.size() == (old records).size()
   claim every row, value in records_of(result) { value == value_of(all, pools.size, row) }
 

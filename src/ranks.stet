@@ -4,7 +4,7 @@
 // own.
 part proofs/ranks
 
-import ./meaning { ascends }
+import ./translation { ascends }
 
 pub type Ranks {
   pub readonly members: List<u32> = [],

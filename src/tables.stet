@@ -2,6 +2,7 @@
 //
 // A pool and the records have the same shape: each row has a text of its own, and one reference in
 // each of the table's columns. Indexes have four bytes here, so a pool may be larger than a file's.
+import ./meaning { are_alike, tables_of }
 
 // Byte strings, stored end to end.
 pub type Texts { pub readonly bytes: List<u8> = [], ends: List<Size> = [] }
@@ -109,6 +110,14 @@ pub fn Table.push_row(edit self, from: Table, row: Int) {
 
 // Adds every row of another table that has the same columns.
 pub fn Table.append(edit self, from: Table) {
+  proved require is_rectangular(self)
+    and is_rectangular(from)
+    and @columns.size == from.columns.size
+  spec had = (old self).size()
+  claim have_same_layout(self, old self) and is_rectangular(self) and @size() == had + from.size()
+  claim every row in 0..had { @row(row) == (old self).row(row) }
+  claim every row in 0..from.size() { @row(had + row) == from.row(row) }
+
   @texts.append(from.texts)
   for i, column in from.columns { @columns[i].indexes.extend(column.indexes) }
 }
@@ -240,20 +249,37 @@ pub fn Table.is_sorted(self) -> Bool {
 // The pools are in dependency order: each refers only to those before it.
 pub data Registry { pools: List<Table>, records: Table }
 
-// Returns the names and columns alone. Registries can be merged if their layouts are equal.
+// Returns the names and columns alone.
 pub fn Registry.layout(self) -> Registry {
   Registry { pools: @pools.map(pool => pool.emptied()), records: @records.emptied() }
 }
 
-// Rewrites every reference to one pool. `translation` has the new index for each old one.
-pub fn Registry.translate(edit self, pool: Int, translation: [u32]) {
-  for edit table in @pools { table.translate(pool, translation) }
-  @records.translate(pool, translation)
+// Registries can be merged only if this is true.
+pub fn Registry.has_layout_of(self, other: Registry) -> Bool {
+  claim result == are_alike(tables_of(self), tables_of(other))
+
+  prove have_same_layout(@records, other.records)
+    == have_same_layout(tables_of(self)[@pools.size], tables_of(other)[other.pools.size])
+  if @pools.size != other.pools.size { return false }
+  for number, pool in @pools {
+    invariant every done in 0..number {
+      have_same_layout(tables_of(self)[done], tables_of(other)[done])
+    }
+
+    prove identical(tables_of(self)[number], pool)
+    if not pool.has_layout_of(other.pools[number]) { return false }
+  }
+
+  @records.has_layout_of(other.records)
 }
 
-fn Table.translate(edit self, pool: Int, translation: [u32]) {
-  for edit column in @columns {
-    if column.pool != pool { continue }
-    for edit index in column.indexes { index = translation[index] }
+fn Table.has_layout_of(self, other: Table) -> Bool {
+  claim result == have_same_layout(self, other)
+
+  if @name != other.name or @columns.size != other.columns.size { return false }
+  for i, column in @columns {
+    if column.pool != other.columns[i].pool { return false }
   }
+
+  true
 }

@@ -1,7 +1,6 @@
 // Merges sorted pools into one that has each of their entries once.
 part proofs/union
 
-import ./meaning { ascends }
 import ./tables { Row, Table, have_same_layout, is_rectangular, precedes, rises }
 
 // The first entry of one source that hasn't been merged yet. Its text is at hand, since that

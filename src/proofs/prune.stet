@@ -150,7 +150,7 @@ proof fn pruning_is_right(all: [Table], selected: [Table], pruned: [Table], maps
         tables.precedes(pruned[pool].row(earlier), pruned[pool].row(later))
       }
     } by {
-      meaning.translating_keeps_order(pruned[pool], maps, earlier, later)
+      translation.translating_keeps_order(pruned[pool], maps, earlier, later)
     }
   }
 
@@ -168,6 +168,6 @@ proof fn pruning_is_right(all: [Table], selected: [Table], pruned: [Table], maps
   prove every row in 0..all[maps.size].size() {
     value_of(pruned, maps.size, row) == value_of(all, maps.size, row)
   } by {
-    meaning.translating_keeps_value(pruned, all, maps, maps.size, row, row)
+    translation.translating_keeps_value(pruned, all, maps, maps.size, row, row)
   }
 }
