@@ -1,5 +1,5 @@
-// A last check of the output, before any of it is saved. It shares no logic with merging, pruning
-// or splitting, and starts from the encoded bytes.
+// A last check of the output, before any of it is saved. It shares no logic with packing, merging,
+// pruning or splitting, and starts from the encoded bytes.
 import parallel
 import xxh
 import ./format
@@ -25,21 +25,89 @@ fn total(prints: [Fingerprint]) -> Fingerprint {
 fn fingerprint_of(registry: Registry) -> Fingerprint {
   var pools = List<List<u64>>(), hash = u64(0)
   for pool in registry.pools {
-    pools.push(List.filled_by(pool.size(), row => hash_row(pool, row, pools)))
+    seed = xxh.xxh64(pool.name)
+    pools.push(List.filled_by(pool.size(), row => hash_row(pool, seed, row, pools)))
   }
 
-  for row in 0..registry.records.size() { hash = hash +% hash_row(registry.records, row, pools) }
-  Fingerprint { records: registry.records.size(), hash }
+  records = registry.records
+  seed = xxh.xxh64(records.name)
+  for row in 0..records.size() { hash = hash +% hash_row(records, seed, row, pools) }
+  Fingerprint { records: records.size(), hash }
 }
 
-// `pools` has the hash of each entry that the row may refer to.
-fn hash_row(table: Table, row: Int, pools: [List<u64>]) -> u64 {
-  var hash = xxh.xxh64(table.texts.at(row))
-  for column in table.columns {
-    hash = xxh.xxh64(pools[column.pool][column.indexes[row]].le_bytes(), seed: hash)
+// `seed` is the hash of the table's name, and `pools` has that of each entry that it may refer to.
+fn hash_row(table: Table, seed: u64, row: Int, pools: [List<u64>]) -> u64 {
+  var hash = xxh.xxh64(table.texts.at(row), seed: seed)
+  for column in table.columns { hash = chain(hash, pools[column.pool][column.indexes[row]]) }
+  hash
+}
+
+inline fn chain(hash: u64, reference: u64) -> u64 { xxh.xxh64(reference.le_bytes(), seed: hash) }
+
+// A table, as the heading of a listing declares it.
+data Declared { name: [u8], seed: u64, targets: List<Int> }
+
+// The listing has to be one that `pack` accepts. It's read again here, field by field and with no
+// pools, so that a slip in packing can't change the fingerprint too.
+pub fn listing_fingerprint(listing: [u8]) -> Fingerprint {
+  lines = listing.lines()
+  var heading = List<Declared>()
+  for line in lines {
+    words = line.words().list()
+    targets = words[2..].map(target => {
+      heading.find_where(table => table.name == target) else panic("pack knew this pool")
+    })
+
+    heading.push(Declared { name: words[1], seed: xxh.xxh64(words[1]), targets })
+    if words[0] == "records" { break }
+  }
+
+  records = lines[heading.size..]
+  hash = parallel.reduce(
+    records,
+    u64(0),
+    (sum, line) => {
+      var at = 0
+      sum +% hash_fields(line, edit at, heading, heading.size - 1)
+    },
+    (a, b) => a +% b,
+  )
+
+  Fingerprint { records: records.size, hash }
+}
+
+// Hashes the row whose fields start at `at`, and moves past them. The depth is at most the number
+// of pools.
+fn hash_fields(line: [u8], edit at: Int, heading: [Declared], table: Int) -> u64 {
+  field = line[at..].cut('\t').0
+  at += field.size + 1
+  seed = heading[table].seed
+  var hash = if field.has('\\') {
+    xxh.xxh64(unescaped(field), seed: seed)
+  } else {
+    xxh.xxh64(field, seed: seed)
+  }
+
+  for pool in heading[table].targets {
+    hash = chain(hash, hash_fields(line, edit at, heading, pool))
   }
 
   hash
+}
+
+fn unescaped(field: [u8]) -> List<u8> {
+  var text = List<u8>(), at = 0
+  while at < field.size {
+    if field[at..].starts_with(`\x`) {
+      text.push(u8(field[at + 2..at + 4].parse_digits(16) else panic("pack read this escape")))
+      at += 4
+    } else {
+      text.push(field[at])
+      at += if field[at] == '\\' { 2 } else { 1 }
+    }
+  }
+
+  text
 }
 
 // Whether the files have the expected records, and every pool is sorted, is within the limit, and

@@ -8,7 +8,7 @@ import system
 import ./audit { Fingerprint }
 import ./format
 import ./listing
-import ./meaning { is_sound }
+import ./meaning { is_sound, is_tidy }
 import ./merge
 import ./pack
 import ./prune
@@ -78,11 +78,15 @@ fn load_all(files: Files) -> List<Registry> {
   inputs
 }
 
-fn pack_file(file: cli.File) -> Registry {
+fn pack_file(file: cli.File) -> (Registry, Fingerprint) {
+  claim if succeeds { is_sound(result.0) }
+
   contents = read_file(file)
-  pack.pack(contents) catch line {
+  packed = pack.pack(contents) catch line {
     fail bad_input(file, "line {line.number}: {line.problem.message}")
   }
+
+  (packed, audit.listing_fingerprint(contents))
 }
 
 fn show(inputs: [Registry]) {
@@ -113,6 +117,8 @@ fn save(parts: [List<u8>], folder: Path) {
 }
 
 fn write_out(registry: Registry, expected: Fingerprint, output: Output) {
+  proved require is_tidy(registry)
+
   files = split.split(registry, output.max_entries) catch e {
     message = "record {e.record + 1} alone needs more entries than --max-entries allows"
     fail Failure { trouble: :bad_input, message }
@@ -147,9 +153,10 @@ fn run(command: Command) {
       write_out(merge.merge(inputs), expected, output)
     }
     :pack(file, output) => {
-      inputs = [pack_file(file)]
+      (packed, expected) = pack_file(file)
+      inputs: List<Registry> = [packed]
       check_row_count(inputs)
-      write_out(inputs[0], audit.fingerprint(inputs), output)
+      write_out(merge.merge(inputs), expected, output)
     }
     :show(files) => show(load_all(files))
   }

@@ -1,6 +1,7 @@
 // Builds a registry from a listing, in the form that listing.stet describes.
 import codec
 import ./format
+import ./meaning { is_sound }
 import ./tables { Column, Registry, Table }
 import ./translation
 
@@ -17,8 +18,11 @@ pub table Problem  | message: Str {
 
 pub data BadLine { number: Int, problem: Problem }
 
-// The result's pools are sorted, and have no duplicate or unused entry. They may be of any size.
+// The result's pools may be of any size. That they're sound is checked at the end, and the audit
+// compares its records with the listing.
 pub fn pack(listing: [u8]) -> Registry fails BadLine {
+  claim if succeeds { is_sound(result) }
+
   var pools = List<Table>(), builder: Builder? = none
   lines = listing.lines()
   for i, line in lines {
@@ -34,7 +38,9 @@ pub fn pack(listing: [u8]) -> Registry fails BadLine {
   }
 
   finished = builder else fail BadLine { number: lines.size + 1, problem: :bad_heading }
-  sort_pools(finished.registry)
+  packed = sort_pools(finished.registry)
+  if not packed.is_sound() { panic("the listing was pooled wrongly") }
+  packed
 }
 
 // Adds a pool, or returns the table for the records, which ends the heading.

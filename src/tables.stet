@@ -2,7 +2,7 @@
 //
 // A pool and the records have the same shape: each row has a text of its own, and one reference in
 // each of the table's columns. Indexes have four bytes here, so a pool may be larger than a file's.
-import ./meaning { are_alike, tables_of }
+import ./meaning { are_alike, is_linked_at, is_sound, tables_of }
 
 // Byte strings, stored end to end.
 pub type Texts { pub readonly bytes: List<u8> = [], ends: List<Size> = [] }
@@ -252,6 +252,32 @@ pub data Registry { pools: List<Table>, records: Table }
 // Returns the names and columns alone.
 pub fn Registry.layout(self) -> Registry {
   Registry { pools: @pools.map(pool => pool.emptied()), records: @records.emptied() }
+}
+
+// Whether every reference names an entry, and each pool is sorted and has no duplicate.
+pub fn Registry.is_sound(self) -> Bool {
+  claim if result { is_sound(self) }
+
+  for number, pool in @pools {
+    invariant every done in 0..number {
+      is_linked_at(tables_of(self), done) and rises(@pools[done])
+    }
+
+    if not (pool.resolves_in(@pools[..number]) and pool.is_sorted()) { return false }
+  }
+
+  if not @records.resolves_in(@pools) { return false }
+  prove is_linked_at(tables_of(self), @pools.size)
+  true
+}
+
+fn Table.resolves_in(self, pools: [Table]) -> Bool {
+  claim if result { is_rectangular(self) and resolves_in(self, pools) }
+
+  @columns.all(column => {
+    pool = pools.get(column.pool) else return false
+    column.indexes.size == @size() and column.indexes.all(index => index < pool.size())
+  })
 }
 
 // Registries can be merged only if this is true.

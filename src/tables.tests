@@ -1,3 +1,5 @@
+import ./model
+
 test "texts read back as they were pushed" (pushed: List<List<u8>>) {
   var texts = Texts.new()
   for text in pushed { texts.push(text) }
@@ -36,4 +38,19 @@ test "a copied row keeps its text and references" {
   var to = from.emptied()
   to.push_row(from, 1)
   expect to == table_of([("Oak".bytes, 3, 4)])
+}
+
+test "a registry with a bad reference or an unsorted pool isn't sound" {
+  var registry = model.registry_of(model.parcels, model.values(["1,Elm,Bath,a", "2,Oak,York,b"]))
+  expect registry.is_sound()
+
+  match each(0..5) {
+    0 => registry.records.columns[1].indexes[0] = 2
+    1 => registry.records.columns[1].indexes.push(0)
+    2 => registry.pools[1].columns[0].pool = 1
+    3 => registry.pools[2] = registry.pools[2].select([1, 0])
+    else => registry.pools[2] = registry.pools[2].select([0, 0])
+  }
+
+  expect not registry.is_sound()
 }

@@ -5,12 +5,13 @@ import ./meaning { are_alike, is_linked, is_linked_at, refers_to, value_is, valu
 import ./tables { Row, Table, have_same_layout, is_rectangular, precedes }
 
 pub fn translate(edit table: Table, maps: [List<u32>]) {
-  proved require is_rectangular(table)
-  claim is_translation(table, old table, maps)
+  claim if is_rectangular(old table) { is_translation(table, old table, maps) }
 
   for edit column in table.columns { translate_column(edit column.indexes, maps[column.pool]) }
-  prove every row in 0..table.size() {
-    table.row(row).indexes == translated(old table, row, maps).indexes
+  prove if is_rectangular(old table) {
+    every row in 0..table.size() {
+      table.row(row).indexes == translated(old table, row, maps).indexes
+    }
   }
 }
 
