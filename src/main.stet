@@ -11,7 +11,6 @@ import ./listing
 import ./meaning { is_sound, is_tidy }
 import ./merge
 import ./pack
-import ./prune
 import ./split
 import ./tables { Registry }
 
@@ -116,7 +115,7 @@ fn save(parts: [List<u8>], folder: Path) {
   }
 }
 
-fn write_out(registry: Registry, expected: Fingerprint, output: Output) {
+fn write_out(take registry: Registry, expected: Fingerprint, output: Output) {
   proved require is_tidy(registry)
 
   files = split.split(registry, output.max_entries) catch e {
@@ -124,10 +123,7 @@ fn write_out(registry: Registry, expected: Fingerprint, output: Output) {
     fail Failure { trouble: :bad_input, message }
   }
 
-  parts = parallel.map(files, rows => {
-    format.encode(prune.self_contained(registry.pools, registry.records.select(rows)))
-  })
-
+  parts = parallel.map(files, file => format.encode(file))
   if not audit.passes(parts, expected, output.max_entries) {
     panic("the output failed its last check, so nothing was written")
   }

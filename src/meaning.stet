@@ -125,33 +125,43 @@ pub spec fn is_tidy(registry: Registry) -> Bool {
   is_sound(registry) and uses_every_entry(registry)
 }
 
+pub spec fn records_at(registry: Registry, rows: [u32]) -> [Value] {
+  rows.map(row => value_of(tables_of(registry), registry.pools.size, row))
+}
+
 pub spec fn all_records(registries: [Registry]) -> [Value] { registries.flat_map(records_of) }
 
 // A row's value depends only on that row and the tables before it.
-pub proof fn later_rows_are_ignored(a: [Table], b: [Table], number: Int, row: Int) {
+pub proof fn equal_rows_have_equal_values(
+  a: [Table],
+  b: [Table],
+  number: Int,
+  row: Int,
+  other: Int,
+) {
   require 0 <= number < min(a.size, b.size),
     every earlier in 0..number { identical(a[earlier], b[earlier]) }
   require every table in 0..number + 1 {
     every column in a[table].columns { column.pool < table }
   }
 
-  require have_same_layout(a[number], b[number]), a[number].row(row) == b[number].row(row)
+  require have_same_layout(a[number], b[number]), a[number].row(row) == b[number].row(other)
   decreases number
-  claim value_of(a, number, row) == value_of(b, number, row)
+  claim value_of(a, number, row) == value_of(b, number, other)
 
   prove every column in a[number].columns {
     value_of(a, column.pool, column.index(row)) == value_of(b, column.pool, column.index(row))
   } by {
-    later_rows_are_ignored(a, b, column.pool, column.index(row))
+    equal_rows_have_equal_values(a, b, column.pool, column.index(row), column.index(row))
   }
 
   value_is(a, number, row)
-  value_is(b, number, row)
+  value_is(b, number, other)
   prove every i, column in a[number].columns {
-    column.index(row) == b[number].columns[i].index(row)
+    column.index(row) == b[number].columns[i].index(other)
   } by {
-    prove a[number].row(row).indexes[i] == b[number].row(row).indexes[i]
+    prove a[number].row(row).indexes[i] == b[number].row(other).indexes[i]
   }
 
-  prove value_of(a, number, row).parts == value_of(b, number, row).parts
+  prove value_of(a, number, row).parts == value_of(b, number, other).parts
 }

@@ -19,9 +19,20 @@ pub fn pruned(take registry: Registry) -> Registry {
   self_contained(registry.pools, registry.records)
 }
 
+// Returns a registry of just these records.
+pub fn extract(registry: Registry, rows: [u32]) -> Registry {
+  proved require is_sound(registry)
+  claim is_tidy(result) and are_alike(tables_of(result), tables_of(registry))
+  claim records_of(result) == meaning.records_at(registry, rows)
+
+  records = registry.records.select(rows)
+  proof selecting_keeps_values(registry, records, rows)
+  self_contained(registry.pools, records)
+}
+
 // `records` refers to `pools`. In the result it refers to the entries that are kept, which stay in
 // their order.
-pub fn self_contained(pools: [Table], take records: Table) -> Registry {
+fn self_contained(pools: [Table], take records: Table) -> Registry {
   spec all = pools + [old records]
   proved require is_linked(all) and every pool in pools { rises(pool) }
   claim is_tidy(result) and are_alike(tables_of(result), all)

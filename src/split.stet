@@ -2,25 +2,70 @@
 //
 // A group of records that are linked by shared entries goes in one file, if it fits in one. Larger
 // groups are cut first, and the others then fill the room that's left, and further files.
-import ./cut { Load, Placement }
+part proofs/split
+
+import parallel
+import ./cut { Load, Placement, RecordTooLarge }
+import ./fitting { fit_in_one_file }
 import ./graph { Graph }
 import ./groups { Groups }
+import ./meaning {
+  all_records, are_alike, is_tidy, is_within_limit, records_at, records_of, tables_of,
+}
+import ./prune
 import ./tables { Registry }
 
-// Returns the rows of each file's records, in order. No file needs more than `limit` entries of any
-// pool. The registry mustn't have duplicate or unused entries, or it might be split needlessly.
-pub fn split(registry: Registry, limit: Int) -> List<List<u32>> {
-  // No record is lost or doubled.
+// Returns the contents of each file. The heuristics in `assign` only propose. What they say of the
+// limit is checked here, on the pools that the records really need.
+pub fn split(take registry: Registry, limit: Int) -> List<Registry> fails RecordTooLarge {
+  spec records = records_of(old registry)
+  spec layout = tables_of(old registry)
+  proved require is_tidy(registry)
+
+  // Each record is in exactly one file, and resolves there to the same value as before.
+  claim if succeeds { is_permutation(all_records(result), records) }
+
+  // Each pool of a file is sorted, is within the limit, and has no duplicate or unused entry.
   claim if succeeds {
-    every record in 0..registry.records.size() { copies(result, record) == 1 }
+    every file in result {
+      is_tidy(file) and is_within_limit(file, limit) and are_alike(tables_of(file), layout)
+    }
   }
 
-  // There's one file if every pool fits in one.
-  claim if registry.pools.all(pool => pool.size() <= limit) { succeeds and result.size == 1 }
+  // If the records can fit in one file in any way, they get one, and keep their order.
+  claim if fit_in_one_file(records, layout, limit) {
+    succeeds and result.size == 1 and records_of(result[0]) == records
+  }
+
+  // It refuses only for a record that no file could hold.
+  claim if fails problem {
+    problem.record < records.size and not fit_in_one_file([records[problem.record]], layout, limit)
+  }
+
+  proof fitting.tidy_is_smallest(registry, tables_of(registry), limit)
+  if registry.is_within(limit) { return [registry] }
+
+  rows = assign(registry, limit) catch problem {
+    alone = prune.extract(registry, [u32(problem.record)])
+    if alone.is_within(limit) { panic("a record that fits was refused") }
+    proof fitting.tidy_is_smallest(alone, tables_of(registry), limit)
+    prove records_of(alone) == [records_of(registry)[problem.record]]
+    fail problem
+  }
+
+  files = parallel.map(rows, some_rows => prune.extract(registry, some_rows))
+  if not files.all(file => file.is_within(limit)) { panic("a file was given too many entries") }
+  prove every i, file in files { records_of(file) == records_at(registry, rows[i]) }
+  proof each_record_is_in_one_file(registry, rows, files)
+  files
+}
+
+// Returns the rows of each file's records, in order. Some pool has to be over the limit.
+fn assign(registry: Registry, limit: Int) -> List<List<u32>> {
+  // No record is lost or doubled.
+  claim if succeeds { lists_each_once(result, registry.records.size()) }
 
   records = List.filled_by(registry.records.size(), row => u32(row))
-  if registry.pools.all(pool => pool.size() <= limit) { return [records] }
-
   graph = Graph.new(registry, limit)
   groups = Groups.new(graph)
   is_whole = List.filled_by(groups.count, group => groups.load_of(group).all(n => n <= limit))
@@ -44,12 +89,17 @@ spec fn copies(files: [List<u32>], record: Int) -> Int {
   files.sum(rows => rows.count(row => row == record))
 }
 
+spec fn lists_each_once(files: [List<u32>], count: Int) -> Bool {
+  count <= 1 << 32 and every record: u32 { copies(files, record) == Int(record < count) }
+}
+
 fn rows_by_file(file_of: [cut.FileNumber], file_count: Size) -> List<List<u32>> {
-  claim every record in 0..file_of.size { copies(result, record) == 1 }
+  claim lists_each_once(result, file_of.size)
 
   var files = List.filled(file_count, List<u32>())
   for at, file in file_of {
-    invariant every record in 0..file_of.size { copies(files, record) == Int(record < at) }
+    invariant every record: u32 { copies(files, record) == Int(record < at) }
+    invariant at <= 1 << 32
 
     files[file - 1].push(u32(at))
   }

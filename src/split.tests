@@ -1,13 +1,27 @@
 import random
-import ./cut { RecordTooLarge }
 import ./model { fits }
+
+// Returns the rows of each file's records, once it has seen that `split` puts just those there.
+fn rows_of_files(registry: Registry, limit: Int) -> List<List<u32>> {
+  files = split(registry, limit)
+  records = model.records_of(registry)
+  rows: List<List<u32>> = if files.size == 1 {
+    [List.filled_by(records.size, row => u32(row))]
+  } else {
+    assign(registry, limit)
+  }
+
+  expect files.map(file => model.records_of(file))
+    == rows.map(each => each.map(row => records[row]))
+  rows
+}
 
 test "every record is in one file, every file fits, and no split is needless" (seed: u32) {
   var rng = random.new(seed)
   shape = model.random_shape(edit rng)
   records = model.random_records(edit rng, shape, 30)
   limit = 1 + rng.below(8)
-  files = split(model.registry_of(shape, records), limit) catch RecordTooLarge { record } {
+  files = rows_of_files(model.registry_of(shape, records), limit) catch RecordTooLarge { record } {
     expect not fits(shape, [records[record]], limit)
     return
   }
@@ -22,8 +36,8 @@ test "every record is in one file, every file fits, and no split is needless" (s
 
 test "a pool that's exactly full isn't split" {
   registry = model.registry_of([[], [0]], model.values(["1,a", "2,b", "3,c", "4,a"]))
-  expect split(registry, 3) == [[0, 1, 2, 3]]
-  expect split(registry, 2) == [[0, 1, 3], [2]]
+  expect rows_of_files(registry, 3) == [[0, 1, 2, 3]]
+  expect rows_of_files(registry, 2) == [[0, 1, 3], [2]]
 }
 
 // Whether two records need the same entry of a pool that's too large for one file.
@@ -51,7 +65,7 @@ test "records that are linked by shared entries stay together if they fit" (seed
   pools = model.needed(shape, records)
   overflowing = List.filled_by(pools.size, pool => pool).filter(pool => pools[pool].size > limit)
   needs = records.map(record => model.needed(shape, [record]))
-  for rows in split(model.registry_of(shape, records), limit) {
+  for rows in rows_of_files(model.registry_of(shape, records), limit) {
     expect fits(shape, rows.map(row => records[row]), limit)
     var checked = List<u32>()
     for row in rows {
@@ -83,6 +97,6 @@ test "small groups fill the room that large ones leave" {
     for street in 0..streets { records.push(["", "{street}", town]) }
   }
 
-  expect split(model.registry_of([[], [0], [1]], records), 4)
+  expect rows_of_files(model.registry_of([[], [0], [1]], records), 4)
     == [[8, 9, 10, 11], [0, 4, 12, 13], [1, 2, 3], [5, 6, 7]]
 }

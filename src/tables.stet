@@ -280,6 +280,8 @@ fn Table.resolves_in(self, pools: [Table]) -> Bool {
   })
 }
 
+pub fn Registry.is_within(self, limit: Int) -> Bool { @pools.all(pool => pool.size() <= limit) }
+
 // Registries can be merged only if this is true.
 pub fn Registry.has_layout_of(self, other: Registry) -> Bool {
   claim result == are_alike(tables_of(self), tables_of(other))

@@ -258,7 +258,7 @@ proof fn appending_records(
   prove every row in 0..had {
     value_of(tables_of(now), last, row) == value_of(tables_of(was), last, row)
   } by {
-    meaning.later_rows_are_ignored(tables_of(was), tables_of(now), last, row)
+    meaning.equal_rows_have_equal_values(tables_of(was), tables_of(now), last, row, row)
   }
 
   prove are_alike(tables_of(input), tables_of(now))

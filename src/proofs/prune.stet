@@ -171,3 +171,32 @@ proof fn pruning_is_right(all: [Table], selected: [Table], pruned: [Table], maps
     translation.translating_keeps_value(pruned, all, maps, maps.size, row, row)
   }
 }
+
+proof fn selecting_keeps_values(registry: Registry, records: Table, rows: [u32]) {
+  require is_sound(registry), is_selection(records, registry.records, rows)
+
+  spec all = registry.pools + [records]
+  claim is_linked(all) and are_alike(all, tables_of(registry))
+  claim every at, row in rows {
+    value_of(all, registry.pools.size, at) == records_of(registry)[row]
+  }
+
+  last = registry.pools.size
+  prove is_linked_at(tables_of(registry), last)
+  selection_stays_within(records, tables_of(registry), last, rows)
+  prove every number in 0..all.size { is_linked_at(all, number) } by {
+    prove is_linked_at(tables_of(registry), number)
+  }
+
+  prove every table in 0..all.size {
+    every column in all[table].columns { column.pool < table }
+  } by {
+    prove is_linked_at(all, table)
+  }
+
+  prove every at, row in rows {
+    value_of(all, last, at) == value_of(tables_of(registry), last, row)
+  } by {
+    meaning.equal_rows_have_equal_values(all, tables_of(registry), last, at, row)
+  }
+}
