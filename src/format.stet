@@ -15,10 +15,12 @@
 //   2 bytes   for each row of the first column, an index in its pool. Then the next column, and so on
 //   varint    for each row, the size of its text
 //   the texts, end to end
+part proofs/format
+
 import crc
 import cursor { Cursor }
 import leb128
-import ./meaning { is_sound, is_within_limit }
+import ./meaning { is_sound, is_within_limit, tables_of }
 import ./tables { Column, Registry, Table, Texts, is_rectangular, resolves_in, rises }
 
 pub const max_entries = 1 << 16
@@ -44,32 +46,176 @@ pub table Damaged | message: Str {
 
 // Whether a table that follows these pools may have this name.
 pub fn is_free_name(name: Str, pools: [Table]) -> Bool {
+  claim result == (is_name(name) and every pool in pools { pool.name != name })
+
   1 <= name.size <= 255
     and name.bytes.all(c => name_characters.has(c))
     and not pools.any(pool => pool.name == name)
 }
 
+// ## The format, for claims
+
+// Whether the format has room for these tables' names and columns.
+pub spec fn has_valid_layout(all: [Table]) -> Bool {
+  all.size <= 256 and every number, table in all { is_valid_after(table, all[..number]) }
+}
+
+spec fn is_valid_after(table: Table, pools: [Table]) -> Bool {
+  table.columns.size <= 255
+    and is_name(table.name)
+    and every pool in pools { pool.name != table.name }
+}
+
+spec fn is_name(name: Str) -> Bool {
+  opaque
+
+  claim if result { 1 <= name.size <= 255 }
+
+  1 <= name.size <= 255 and name.bytes.all(c => name_characters.has(c))
+}
+
+// Whether a file can hold this registry.
+pub spec fn is_valid(registry: Registry) -> Bool {
+  is_sound(registry) and is_within_limit(registry, 65_536) and has_valid_layout(tables_of(registry))
+}
+
+pub spec fn file_bytes(registry: Registry) -> [u8] {
+  opaque
+  checked = "POOL\x01".bytes + body_bytes(registry)
+  sum = crc.crc32_of(0, checked)
+  checked + [u8.wrap(sum), u8.wrap(sum >> 8), u8.wrap(sum >> 16), u8.wrap(sum >> 24)]
+}
+
+spec fn body_bytes(registry: Registry) -> [u8] {
+  [byte(registry.pools.size)] + registry.pools.flat_map(table_bytes) + table_bytes(registry.records)
+}
+
+spec fn table_bytes(table: Table) -> [u8] {
+  opaque
+  heading_bytes(table)
+    + leb128.encoding(table.size())
+    + table.columns.flat_map(column_bytes)
+    + texts_bytes(table.texts)
+}
+
+spec fn heading_bytes(table: Table) -> [u8] {
+  [byte(table.name.size)]
+    + table.name.bytes
+    + [byte(table.columns.size)]
+    + table.columns.map(column => byte(column.pool))
+}
+
+spec fn column_bytes(column: Column) -> [u8] {
+  opaque
+
+  claim result.size == 2 * column.indexes.size
+  claim every row, index in column.indexes {
+    result[2 * row] == byte(index) and result[2 * row + 1] == byte(index / 256)
+  }
+
+  range_list(0, 2 * column.indexes.size).map(at => {
+    byte(if at % 2 == 0 { column.index(at / 2) } else { column.index(at / 2) / 256 })
+  })
+}
+
+spec fn texts_bytes(texts: Texts) -> [u8] { sizes_bytes(texts, 0, texts.count()) + texts.bytes }
+
+spec fn sizes_bytes(texts: Texts, from: Int, to: Int) -> [u8] {
+  decreases to - from
+  claim result.size >= to - from
+
+  if to <= from {
+    []
+  } else {
+    leb128.encoding(texts.text(from).size) + sizes_bytes(texts, from + 1, to)
+  }
+}
+
+spec fn byte(number: Int) -> u8 { u8(number.floor_mod(256)) }
+
+// Reading a file gives back the very registry that was written.
+pub proof fn reads_back(registry: Registry) {
+  require is_valid(registry)
+  claim if encode(registry) returns file { decode(file) == registry }
+}
+
+// ## Writing
+
 pub fn encode(registry: Registry) -> List<u8> {
   require registry.pools.all(pool => pool.size() <= max_entries)
+  claim result == file_bytes(registry)
 
   var out = copy magic.bytes
   out.extend([version, u8(registry.pools.size)])
-  for pool in registry.pools { write_table(pool, edit out) }
+  spec start = out
+  for number, pool in registry.pools {
+    invariant out == start + registry.pools[..number].flat_map(table_bytes)
+
+    write_table(pool, edit out)
+  }
+
   write_table(registry.records, edit out)
+  prove out == "POOL\x01".bytes + body_bytes(registry)
   out.put_le32(crc.crc32(0, out))
   out
 }
 
 fn write_table(table: Table, edit out: List<u8>) {
+  claim out == old out + table_bytes(table)
+
+  write_heading(table, edit out)
+  leb128.put(edit out, u64(table.size()))
+  spec start = out
+  for i, column in table.columns {
+    invariant out == start + table.columns[..i].flat_map(column_bytes)
+
+    write_column(column, edit out)
+  }
+
+  write_texts(table.texts, edit out)
+}
+
+fn write_heading(table: Table, edit out: List<u8>) {
+  claim out == old out + heading_bytes(table)
+
   out.push(u8(table.name.size))
   out.extend(table.name)
   out.push(u8(table.columns.size))
-  for column in table.columns { out.push(u8(column.pool)) }
-  leb128.put(edit out, u64(table.size()))
-  for column in table.columns { out.put_le16s(column.indexes, index => u16(index)) }
-  for row in 0..table.size() { leb128.put(edit out, u64(table.texts.at(row).size)) }
-  out.extend(table.texts.bytes)
+  spec start = out
+  for i, column in table.columns {
+    invariant out == start + table.columns[..i].map(each => byte(each.pool))
+
+    out.push(u8(column.pool))
+  }
 }
+
+fn write_column(column: Column, edit out: List<u8>) {
+  claim out == old out + column_bytes(column)
+
+  out.put_le16s(column.indexes, index => u16(index))
+  spec added = out[(old out).size..]
+  prove every row in 0..column.indexes.size {
+    added[2 * row] == column_bytes(column)[2 * row]
+      and added[2 * row + 1] == column_bytes(column)[2 * row + 1]
+  }
+
+  proof pairs_are_equal(added, column_bytes(column), column.indexes.size)
+}
+
+fn write_texts(texts: Texts, edit out: List<u8>) {
+  claim out == old out + texts_bytes(texts)
+
+  for row in 0..texts.count() {
+    invariant out + sizes_bytes(texts, row, texts.count())
+      == old out + sizes_bytes(texts, 0, texts.count())
+
+    leb128.put(edit out, u64(texts.at(row).size))
+  }
+
+  out.extend(texts.bytes)
+}
+
+// ## Reading
 
 // Whether each pool is strictly sorted and not too large, and refers only to entries of earlier
 // pools.
@@ -84,71 +230,297 @@ spec fn are_sound(pools: [Table]) -> Bool {
 
 pub fn decode(file: [u8]) -> Registry fails Damaged {
   claim never panics
-  claim if succeeds { is_sound(result) and is_within_limit(result, 65_536) }
+  claim if succeeds { is_valid(result) }
+
+  // Every good file is accepted, and gives the registry that it holds.
+  claim every held: Registry {
+    if is_valid(held) and file == file_bytes(held) { succeeds and result == held }
+  }
+
+  prove every held: Registry {
+    if file == file_bytes(held) { is_framed(file, body_bytes(held)) }
+  } by {
+    unfold file_bytes(held)
+  }
+
+  body = checked_body(file)
+  read_registry(body) catch cursor.Error(_) { fail :truncated }
+}
+
+fn checked_body(file: [u8]) -> [u8] fails Damaged {
+  claim never panics
+  claim if has_frame(file) { succeeds and result == file[5..file.size - 4] }
 
   if not file.starts_with(magic) { fail :not_a_pool_file }
   if file.get(magic.size) is some(found) and found != version { fail :unknown_version }
   body = file.slice(magic.size + 1, file.size - 4) else fail :bad_checksum
   if file.le32(file.size - 4) != crc.crc32(0, file[..file.size - 4]) { fail :bad_checksum }
-
-  read_registry(body) catch cursor.Error(_) { fail :truncated }
+  body
 }
 
 fn read_registry(body: [u8]) -> Registry {
   claim never panics
-  claim if succeeds { is_sound(result) and is_within_limit(result, 65_536) }
+  claim if succeeds { is_valid(result) }
+  claim every held: Registry {
+    if is_valid(held) and body == body_bytes(held) { succeeds and result == held }
+  }
 
   var input = cursor.new(body), pools = List<Table>()
-  for _ in 0..Int(input.u8()) {
-    invariant are_sound(pools)
+  count = Int(input.u8())
+  prove every held: Registry {
+    if is_valid(held) and body == body_bytes(held) {
+      count == held.pools.size and is_next(held, pools, input.rest)
+    }
+  }
 
-    pool = read_table(edit input, pools)
-    if pool.size() > max_entries { fail Damaged.pool_too_large }
-    if not pool.is_sorted() { fail Damaged.unsorted_pool }
+  for _ in 0..count {
+    invariant are_sound(pools) and has_valid_layout(pools)
+    invariant every held: Registry {
+      if is_valid(held) and body == body_bytes(held) { is_next(held, pools, input.rest) }
+    }
+
+    pool = read_pool(edit input, pools)
     pools.push(pool)
   }
 
-  records = read_table(edit input, pools)
-  if not input.is_at_end() { fail Damaged.trailing_bytes }
+  records = read_records(edit input, pools)
   registry = Registry { pools, records }
   prove every number in 0..registry.pools.size + 1 {
-    meaning.is_linked_at(meaning.tables_of(registry), number)
+    meaning.is_linked_at(tables_of(registry), number)
   }
 
   registry
 }
 
+fn read_pool(edit input: Cursor, pools: [Table]) -> Table {
+  claim never panics
+  claim if succeeds {
+    fits_after(result, pools) and rises(result) and result.size() <= 65_536
+  }
+
+  claim every held: Registry {
+    if is_valid(held) and is_next(held, pools, old input.rest) and pools.size < held.pools.size {
+      succeeds and is_next(held, pools + [result], input.rest)
+    }
+  }
+
+  prove every held: Registry {
+    if is_valid(held) and is_next(held, pools, input.rest) and pools.size < held.pools.size {
+      comes_next(held.pools[pools.size], pools, input.rest)
+    }
+  } by {
+    next_pool(held, pools, input.rest)
+  }
+
+  spec rest = input.rest
+  pool = read_table(edit input, pools)
+  if pool.size() > max_entries { fail Damaged.pool_too_large }
+  if not pool.is_sorted() { fail Damaged.unsorted_pool }
+  prove every held: Registry {
+    if is_valid(held) and is_next(held, pools, rest) and pools.size < held.pools.size {
+      is_next(held, pools + [pool], input.rest)
+    }
+  } by {
+    next_pool(held, pools, rest)
+  }
+
+  pool
+}
+
+fn read_records(edit input: Cursor, pools: [Table]) -> Table {
+  claim never panics
+  claim if succeeds { fits_after(result, pools) }
+  claim every held: Registry {
+    if is_valid(held) and is_next(held, pools, old input.rest) and pools.size == held.pools.size {
+      succeeds and result == held.records
+    }
+  }
+
+  prove every held: Registry {
+    if is_valid(held) and is_next(held, pools, input.rest) and pools.size == held.pools.size {
+      comes_next(held.records, pools, input.rest) and input.rest == table_bytes(held.records)
+    }
+  } by {
+    table_fits(held, pools.size)
+  }
+
+  records = read_table(edit input, pools)
+  if not input.is_at_end() { fail Damaged.trailing_bytes }
+  records
+}
+
 fn read_table(edit input: Cursor, pools: [Table]) -> Table {
   claim never panics
-  claim if succeeds { is_rectangular(result) and resolves_in(result, pools) }
+  claim if succeeds { fits_after(result, pools) }
+  claim every held: Table {
+    if comes_next(held, pools, old input.rest) {
+      succeeds and result == held and old input.rest == table_bytes(held) + input.rest
+    }
+  }
 
-  name = input.bytes(Int(input.u8())).utf8() else fail Damaged.bad_name
-  if not is_free_name(name, pools) { fail Damaged.bad_name }
-  targets = input.bytes(Int(input.u8()))
+  spec start = input.rest
+  prove every held: Table {
+    if comes_next(held, pools, start) { start.starts_with(heading_bytes(held)) }
+  } by {
+    unfold table_bytes(held)
+  }
+
+  (name, targets) = read_heading(edit input, pools)
+  spec after_heading = input.rest
+  prove every held: Table {
+    if comes_next(held, pools, start) {
+      after_heading
+        == leb128.encoding(held.size())
+          + held.columns.flat_map(column_bytes)
+          + texts_bytes(held.texts)
+          + start[table_bytes(held).size..]
+    }
+  } by {
+    unfold table_bytes(held)
+  }
 
   // Each row takes at least a byte, so a small file can't ask for much memory.
-  rows = input.varint_size()
+  rows = read_size(edit input)
+  spec after_size = input.rest
+  prove every held: Table {
+    if comes_next(held, pools, start) {
+      rows == held.size()
+        and after_size
+          == held.columns.flat_map(column_bytes)
+            + texts_bytes(held.texts)
+            + start[table_bytes(held).size..]
+    }
+  }
+
   if rows > input.remaining() { fail Damaged.truncated }
 
-  var columns = List<Column>()
-  for target in targets {
-    pool = pools.get(target) else fail Damaged.bad_column
-    indexes = input.bytes(2 * rows).load_le16s(index => u32(index))
-    if indexes.any(index => index >= pool.size()) { fail Damaged.bad_index }
-    columns.push(Column { pool: target, indexes })
+  columns = read_columns(edit input, targets, rows, pools)
+  prove every held: Table {
+    if comes_next(held, pools, start) {
+      columns == held.columns
+        and input.rest == texts_bytes(held.texts) + start[table_bytes(held).size..]
+    }
   }
 
   Table { name, texts: read_texts(edit input, rows), columns }
 }
 
+fn read_heading(edit input: Cursor, pools: [Table]) -> (Text, List<u8>) {
+  claim never panics
+  claim if succeeds {
+    is_name(result.0) and result.1.size <= 255 and every pool in pools { pool.name != result.0 }
+  }
+
+  claim every held: Table {
+    if is_valid_after(held, pools) and (old input.rest).starts_with(heading_bytes(held)) {
+      succeeds
+        and result.0 == held.name
+        and result.1 == held.columns.map(column => byte(column.pool))
+        and old input.rest == heading_bytes(held) + input.rest
+    }
+  }
+
+  name = input.bytes(Int(input.u8())).utf8() else fail Damaged.bad_name
+  if not is_free_name(name, pools) { fail Damaged.bad_name }
+  (name, input.bytes(Int(input.u8())))
+}
+
+inline fn read_size(edit input: Cursor) -> Size {
+  claim never panics
+  claim every size: Size {
+    if (old input.rest).starts_with(leb128.encoding(size)) {
+      succeeds and result == size and old input.rest == leb128.encoding(size) + input.rest
+    }
+  }
+
+  input.varint_size()
+}
+
+fn read_columns(edit input: Cursor, targets: [u8], rows: Size, pools: [Table]) -> List<Column> {
+  claim never panics
+  claim if succeeds {
+    result.size == targets.size and every column in result { column_fits(column, rows, pools) }
+  }
+
+  claim every held: List<Column> {
+    if columns_come_next(held, targets, rows, pools, old input.rest) {
+      succeeds and result == held and old input.rest == held.flat_map(column_bytes) + input.rest
+    }
+  }
+
+  var columns = List<Column>()
+  for i, target in targets {
+    invariant columns.size == i and every column in columns { column_fits(column, rows, pools) }
+    invariant every held: List<Column> {
+      if columns_come_next(held, targets, rows, pools, old input.rest) {
+        columns == held[..i] and old input.rest == held[..i].flat_map(column_bytes) + input.rest
+      }
+    }
+
+    columns.push(read_column(edit input, target, rows, pools))
+  }
+
+  columns
+}
+
+fn read_column(edit input: Cursor, target: u8, rows: Size, pools: [Table]) -> Column {
+  claim never panics
+  claim if succeeds { column_fits(result, rows, pools) }
+  claim every held: Column {
+    if held.pool == target
+        and column_fits(held, rows, pools)
+        and pools[held.pool].size() <= 65_536
+        and (old input.rest).starts_with(column_bytes(held)) {
+      succeeds and result == held and old input.rest == column_bytes(held) + input.rest
+    }
+  }
+
+  pool = pools.get(target) else fail Damaged.bad_column
+  bytes = input.bytes(2 * rows)
+  indexes = bytes.load_le16s(index => u32(index))
+  prove every held: Column {
+    if bytes == column_bytes(held) and every index in held.indexes { index < 65_536 } {
+      indexes == held.indexes
+    }
+  }
+
+  if indexes.any(index => index >= pool.size()) { fail Damaged.bad_index }
+  Column { pool: target, indexes }
+}
+
 fn read_texts(edit input: Cursor, rows: Size) -> Texts {
   claim never panics
   claim if succeeds { result.count() == rows }
+  claim every held: Texts {
+    if held.count() == rows and (old input.rest).starts_with(texts_bytes(held)) {
+      succeeds and result == held and old input.rest == texts_bytes(held) + input.rest
+    }
+  }
 
   var ends = List<Size>(), end: Size = 0
   ends.reserve(rows)
-  for _ in 0..rows {
-    size = input.varint_size()
+  for row in 0..rows {
+    invariant ends.size == row and end == (ends.last() else 0)
+    invariant every i, each in ends { each <= end and (i == 0 or ends[i - 1] <= each) }
+    invariant every held: Texts {
+      if held.count() == rows and (old input.rest).starts_with(texts_bytes(held)) {
+        ends == held.ends[..row]
+          and input.rest
+            == sizes_bytes(held, row, rows)
+              + held.bytes
+              + (old input.rest)[texts_bytes(held).size..]
+      }
+    }
+
+    prove every held: Texts {
+      if held.count() == rows and ends == held.ends[..row] {
+        end + held.text(row).size == held.ends[row] <= held.bytes.size
+      }
+    } by {
+      unfold held.text(row)
+    }
+
+    size = read_size(edit input)
     if size > input.remaining() - end { fail Damaged.truncated }
     end += size
     ends.push(end)

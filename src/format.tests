@@ -37,6 +37,8 @@ test "each kind of damage is named" {
   expect decode(sample_with("POOL\x01", "POOL\x02")) fails :unknown_version
   expect decode(sample_with("t1", "t0")) fails :bad_name
   expect decode(sample_with("t1", "t ")) fails :bad_name
+  expect decode(with_checksum(sample().replace_first("t1", [0xff, '1']))) fails :bad_name
+  expect decode(with_checksum(concat(["POOL\x01\x01\x02t0"]))) fails :truncated
   expect decode(sample_with("t1\x01\x00", "t1\x01\x01")) fails :bad_column
   expect decode(sample_with("\x02\x01\x00", "\x02\x02\x00")) fails :bad_index
   expect decode(sample_with("abc", "cba")) fails :unsorted_pool

@@ -5,7 +5,7 @@
 import ./meaning { are_alike, is_linked_at, is_sound, tables_of }
 
 // Byte strings, stored end to end.
-pub type Texts { pub readonly bytes: List<u8> = [], ends: List<Size> = [] }
+pub type Texts { pub readonly bytes: List<u8> = [], pub readonly ends: List<Size> = [] }
   claim every i, end in @ends { end <= @bytes.size and (i == 0 or @ends[i - 1] <= end) }
   claim @bytes.size == (@ends.last() else 0)
 
@@ -15,7 +15,7 @@ pub fn Texts.new() -> Texts { Texts {} }
 pub fn Texts.of(take bytes: List<u8>, take ends: List<Size>) -> Texts {
   proved require every i, end in ends { end <= bytes.size and (i == 0 or ends[i - 1] <= end) }
   proved require bytes.size == (ends.last() else 0)
-  claim result.count() == (old ends).size
+  claim result.bytes == old bytes and result.ends == old ends
 
   Texts { bytes, ends }
 }
