@@ -3,6 +3,7 @@
 import parallel
 import xxh
 import ./format
+import ./meaning { is_tidy, is_used, is_within_limit, refers_to, tables_of, uses_every_entry }
 import ./tables { Registry, Table }
 
 // Sums up a collection of records by what they resolve to. It doesn't depend on their order, on
@@ -14,8 +15,14 @@ pub fn fingerprint(registries: [Registry]) -> Fingerprint {
 }
 
 fn total(prints: [Fingerprint]) -> Fingerprint {
+  claim result.records == prints.sum(print => print.records)
+  claim result.hash == prints.sum(print => print.hash) % (1 << 64)
+
   var sum = Fingerprint {}
-  for print in prints {
+  for at, print in prints {
+    invariant sum.records == prints[..at].sum(each => each.records)
+    invariant sum.hash == prints[..at].sum(each => each.hash) % (1 << 64)
+
     sum = Fingerprint { records: sum.records + print.records, hash: sum.hash +% print.hash }
   }
 
@@ -23,6 +30,8 @@ fn total(prints: [Fingerprint]) -> Fingerprint {
 }
 
 fn fingerprint_of(registry: Registry) -> Fingerprint {
+  claim result.records == registry.records.size()
+
   var pools = List<List<u64>>(), hash = u64(0)
   for pool in registry.pools {
     seed = xxh.xxh64(pool.name)
@@ -113,12 +122,39 @@ fn unescaped(field: [u8]) -> List<u8> {
 // Whether the files have the expected records, and every pool is sorted, is within the limit, and
 // has no duplicate or unused entry.
 pub fn passes(files: [List<u8>], expected: Fingerprint, limit: Int) -> Bool {
-  prints = parallel.map(files, file => check_file(file, limit)).filter_map(print => print)
-  prints.size == files.size and total(prints) == expected
+  claim if result {
+    every file in files { reads_as_tidy(file, limit) }
+  }
+
+  claim if result {
+    files.sum(file => print_of(file).records) == expected.records
+  }
+
+  claim if result {
+    files.sum(file => print_of(file).hash) % (1 << 64) == expected.hash
+  }
+
+  prints = parallel.map(files, file => check_file(file, limit))
+  if prints.any(print => print is none) { return false }
+  total(prints.map(print => print else Fingerprint {})) == expected
 }
 
+spec fn reads_as_tidy(file: [u8], limit: Int) -> Bool {
+  read_back(file) is some(registry) and is_tidy(registry) and is_within_limit(registry, limit)
+}
+
+spec fn print_of(file: [u8]) -> Fingerprint { fingerprint_if_readable(file) else Fingerprint {} }
+
+fn read_back(file: [u8]) -> Registry? {
+  format.decode(file) catch _ { return none }
+}
+
+fn fingerprint_if_readable(file: [u8]) -> Fingerprint? { fingerprint_of(try read_back(file)) }
+
 fn check_file(file: [u8], limit: Int) -> Fingerprint? {
-  registry = format.decode(file) catch _ { return none }  // This checks the order of each pool.
+  claim if result is some(print) { reads_as_tidy(file, limit) and print == print_of(file) }
+
+  registry = try read_back(file)  // This checks the order of each pool.
   if registry.pools.any(pool => pool.size() > limit) or has_unused_entry(registry) { return none }
   fingerprint_of(registry)
 }
@@ -126,13 +162,39 @@ fn check_file(file: [u8], limit: Int) -> Fingerprint? {
 // Pools can't refer to each other in a cycle. So if something refers to every entry, a record leads
 // to each of them.
 fn has_unused_entry(registry: Registry) -> Bool {
+  proved require meaning.is_sound(registry)
+  claim result or uses_every_entry(registry)
+
   var used = registry.pools.map(pool => List.filled(pool.size(), false))
-  for pool in registry.pools { mark_used(pool, edit used) }
+  for number, pool in registry.pools {
+    invariant are_marked_rightly(used, registry)
+
+    prove meaning.is_linked_at(tables_of(registry), number)
+      and identical(tables_of(registry)[number], pool)
+    mark_used(pool, edit used)
+  }
+
+  prove identical(tables_of(registry)[registry.pools.size], registry.records)
   mark_used(registry.records, edit used)
+  prove are_marked_rightly(used, registry)
   used.any(entries => entries.has(false))
 }
 
+spec fn are_marked_rightly(used: [List<Bool>], registry: Registry) -> Bool {
+  used.size == registry.pools.size and every pool, marks in used {
+    marks.size == registry.pools[pool].size() and every entry, is_marked in marks {
+      if is_marked { is_used(tables_of(registry), pool, entry) }
+    }
+  }
+}
+
 fn mark_used(table: Table, edit used: [List<Bool>]) {
+  claim used.size == (old used).size and every pool, marks in used {
+    marks.size == (old used)[pool].size and every entry, is_marked in marks {
+      if is_marked { (old used)[pool][entry] or refers_to(table, pool, entry) }
+    }
+  }
+
   for column in table.columns {
     for index in column.indexes { used[column.pool][index] = true }
   }
