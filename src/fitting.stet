@@ -19,6 +19,19 @@ pub spec fn fit_in_one_file(records: [Value], layout: [Table], limit: Int) -> Bo
   any file: Registry { can_hold(file, records, layout, limit) }
 }
 
+pub proof fn alike_layouts_fit_alike(a: [Table], b: [Table], limit: Int) {
+  require are_alike(a, b)
+  claim every records: List<Value> {
+    fit_in_one_file(records, a, limit) == fit_in_one_file(records, b, limit)
+  } by {
+    unfold fit_in_one_file(records, a, limit)
+    unfold fit_in_one_file(records, b, limit)
+    prove every file: Registry {
+      are_alike(tables_of(file), a) == are_alike(tables_of(file), b)
+    }
+  }
+}
+
 // No other registry of the same records has a smaller pool than a tidy one.
 pub proof fn tidy_is_smallest(tidy: Registry, layout: [Table], limit: Int) {
   require is_tidy(tidy), are_alike(tables_of(tidy), layout)

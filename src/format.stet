@@ -53,6 +53,24 @@ pub fn is_free_name(name: Str, pools: [Table]) -> Bool {
     and not pools.any(pool => pool.name == name)
 }
 
+// Whether the format has room for this registry's names and columns.
+pub fn allows_layout(registry: Registry) -> Bool {
+  claim if result { has_valid_layout(tables_of(registry)) }
+
+  pools = registry.pools
+  for number, pool in pools {
+    invariant has_valid_layout(pools[..number])
+
+    if number == max_pools or not can_follow(pool, pools[..number]) { return false }
+  }
+
+  can_follow(registry.records, pools)
+}
+
+fn can_follow(table: Table, pools: [Table]) -> Bool {
+  table.columns.size <= max_columns and is_free_name(table.name, pools)
+}
+
 // ## The format, for claims
 
 // Whether the format has room for these tables' names and columns.
@@ -72,6 +90,11 @@ spec fn is_name(name: Str) -> Bool {
   claim if result { 1 <= name.size <= 255 }
 
   1 <= name.size <= 255 and name.bytes.all(c => name_characters.has(c))
+}
+
+pub proof fn alike_layout_is_valid(a: [Table], b: [Table]) {
+  require meaning.are_alike(a, b), has_valid_layout(b)
+  claim has_valid_layout(a)
 }
 
 // Whether a file can hold this registry.

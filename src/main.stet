@@ -3,21 +3,53 @@ import cli
 import cores
 import file_trees
 import io
-import parallel
 import system
 import ./audit { Fingerprint }
 import ./format
 import ./listing
-import ./meaning { is_sound, is_tidy }
-import ./merge
+import ./output { PoolLimit, are_good_inputs, is_output }
 import ./pack
-import ./split
 import ./tables { Registry }
 
-// Nothing is saved unless those very bytes have passed the audit, and there's no other way to
-// write.
-claim before save(parts, _) { audit.passes(files: parts) returned true }
+// What's saved is right for this command line, in the folder that it names.
+claim before save(parts, folder) {
+  any cli.read<Options>(_, _, _, _, _) returned options {
+    match options.command {
+      :merge(files, target) =>
+        folder == target.out.path() and is_merge_of(parts, files, target.max_entries)
+      :pack(file, target) =>
+        folder == target.out.path() and is_pack_of(parts, file, target.max_entries)
+      :show(_) => false
+    }
+  }
+}
+
+// There's no other way to write.
 claim never uses files except [io.read, save]
+
+// The parts keep the rules of the spec for what these files hold, and passed the audit against it.
+spec fn is_merge_of(parts: [List<u8>], files: [cli.File], limit: Int) -> Bool {
+  any load_all(named) returned inputs {
+    named == files
+      and is_output(parts, inputs, limit)
+      and any audit.fingerprint(of) returned expected {
+        of == inputs and audit.passes(parts, expected, limit) returned true
+      }
+  }
+}
+
+// The parts keep the rules for what was packed, and passed the audit against the listing's text.
+spec fn is_pack_of(parts: [List<u8>], file: cli.File, limit: Int) -> Bool {
+  any io.read(path, _) returned text {
+    path == file.path()
+      and (any pack.pack(listed) returned packed {
+        listed == text and is_output(parts, [packed], limit)
+      })
+      and any audit.listing_fingerprint(listed) returned expected {
+        listed == text and audit.passes(parts, expected, limit) returned true
+      }
+  }
+}
 
 // Merges files whose records refer to sorted pools by two-byte indexes.
 data Options { command: Command }
@@ -33,8 +65,6 @@ data Output {
   out: cli.File,                    // the folder to create
   max_entries: PoolLimit = 65_536,  // the most entries that a pool of one file may have
 }
-
-type PoolLimit = Int where 1 <= it <= format.max_entries
 
 Options is cli.Cli { command as "COMMAND" }
 Output is cli.Cli { out as "-o --out FOLDER", max_entries as "--max-entries N" }
@@ -57,16 +87,23 @@ fn bad_input(file: cli.File, problem: Str) -> Failure {
   Failure { trouble: :bad_input, message: "{file.text()}: {problem}" }
 }
 
+spec fn is_read_from(registry: Registry, file: cli.File) -> Bool {
+  any io.read(path, _) returned contents {
+    path == file.path() and format.decode(contents) returned registry
+  }
+}
+
 fn load(file: cli.File) -> Registry {
-  claim if succeeds { is_sound(result) }
+  claim if succeeds { format.is_valid(result) and is_read_from(result, file) }
 
   contents = read_file(file)
   format.decode(contents) catch damage { fail bad_input(file, damage.message) }
 }
 
 fn load_all(files: Files) -> List<Registry> {
+  claim if succeeds { result.size == files.size and are_good_inputs(result) }
   claim if succeeds {
-    result.size == files.size and merge.can_merge(result, result[0])
+    every i, file in files { is_read_from(result[i], file) }
   }
 
   inputs = cores.map(files, file => load(file))
@@ -78,7 +115,7 @@ fn load_all(files: Files) -> List<Registry> {
 }
 
 fn pack_file(file: cli.File) -> (Registry, Fingerprint) {
-  claim if succeeds { is_sound(result.0) }
+  claim if succeeds { are_good_inputs([result.0]) }
 
   contents = read_file(file)
   packed = pack.pack(contents) catch line {
@@ -115,20 +152,20 @@ fn save(parts: [List<u8>], folder: Path) {
   }
 }
 
-fn write_out(take registry: Registry, expected: Fingerprint, output: Output) {
-  proved require is_tidy(registry)
+fn write_out(take inputs: List<Registry>, expected: Fingerprint, target: Output) {
+  proved require are_good_inputs(inputs)
 
-  files = split.split(registry, output.max_entries) catch e {
+  check_row_count(inputs)
+  parts = output.make_parts(inputs, target.max_entries) catch e {
     message = "record {e.record + 1} alone needs more entries than --max-entries allows"
     fail Failure { trouble: :bad_input, message }
   }
 
-  parts = parallel.map(files, file => format.encode(file))
-  if not audit.passes(parts, expected, output.max_entries) {
+  if not audit.passes(parts, expected, target.max_entries) {
     panic("the output failed its last check, so nothing was written")
   }
 
-  save(parts, output.out.path())
+  save(parts, target.out.path())
 }
 
 // Rows are numbered with four bytes while they're merged and split.
@@ -142,17 +179,14 @@ fn check_row_count(inputs: [Registry]) {
 
 fn run(command: Command) {
   match command {
-    :merge(files, output) => {
+    :merge(files, target) => {
       inputs = load_all(files)
-      check_row_count(inputs)
       expected = audit.fingerprint(inputs)
-      write_out(merge.merge(inputs), expected, output)
+      write_out(inputs, expected, target)
     }
-    :pack(file, output) => {
+    :pack(file, target) => {
       (packed, expected) = pack_file(file)
-      inputs: List<Registry> = [packed]
-      check_row_count(inputs)
-      write_out(merge.merge(inputs), expected, output)
+      write_out([packed], expected, target)
     }
     :show(files) => show(load_all(files))
   }

@@ -1,7 +1,7 @@
 // Builds a registry from a listing, in the form that listing.stet describes.
 import codec
 import ./format
-import ./meaning { is_sound }
+import ./meaning { is_sound, tables_of }
 import ./tables { Column, Registry, Table }
 import ./translation
 
@@ -21,7 +21,9 @@ pub data BadLine { number: Int, problem: Problem }
 // The result's pools may be of any size. That they're sound is checked at the end, and the audit
 // compares its records with the listing.
 pub fn pack(listing: [u8]) -> Registry fails BadLine {
-  claim if succeeds { is_sound(result) }
+  claim if succeeds {
+    is_sound(result) and format.has_valid_layout(tables_of(result))
+  }
 
   var pools = List<Table>(), builder: Builder? = none
   lines = listing.lines()
@@ -39,7 +41,10 @@ pub fn pack(listing: [u8]) -> Registry fails BadLine {
 
   finished = builder else fail BadLine { number: lines.size + 1, problem: :bad_heading }
   packed = sort_pools(finished.registry)
-  if not packed.is_sound() { panic("the listing was pooled wrongly") }
+  if not (packed.is_sound() and format.allows_layout(packed)) {
+    panic("the listing was pooled wrongly")
+  }
+
   packed
 }
 
