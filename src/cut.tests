@@ -1,3 +1,4 @@
+import random
 import ./model
 
 fn cut_all(shape: model.Shape, records: [model.Value], limit: Int) -> Placement {
@@ -39,5 +40,27 @@ test "an entry that many records share doesn't scatter those that share rare one
 test "a record that no file can hold is refused" {
   expect cut_all([[], [0, 0]], model.values(["1,a,a", "2,a,b"]), 1) fails RecordTooLarge {
     record: 1,
+  }
+}
+
+// Whole groups are later put in the room that these loads leave, so a low one would overfill a
+// file.
+test "each file's load is just what its records need" (seed: u32) {
+  var rng = random.new(seed)
+  shape: model.Shape = [[], [0, 0], [0], [1, 2, 0]]
+  records = List.filled_by(1 + rng.below(40), _ => List.filled_by(7, _ => "{rng.below(7)}"))
+  limit = 4 + rng.below(3)
+  if model.needed(shape, records)[0].size <= limit { return }
+
+  placement = cut_all(shape, records, limit)
+  expect placement.file_of.all(file => 1 <= file <= placement.loads.size)
+  for at, load in placement.loads {
+    var held = List<model.Value>()
+    for row, record in records {
+      if placement.file_of[row] == at + 1 { held.push(record) }
+    }
+
+    expect not held.is_empty() and load.all(count => count <= limit)
+    expect load == model.needed(shape, held).map(pool => Int(pool.size))
   }
 }

@@ -169,10 +169,10 @@ fn write_out(take inputs: List<Registry>, expected: Fingerprint, target: Output)
 }
 
 // Rows are numbered with four bytes while they're merged and split.
-fn check_row_count(inputs: [Registry]) {
+fn check_row_count(inputs: [Registry], most: Int = u32.max_value()) {
   rows = inputs.sum(input => input.records.size() + input.pools.sum(pool => pool.size()))
-  if u32.of(rows) is none {
-    message = "the input has more than 4,294,967,295 records and entries"
+  if rows > most {
+    message = "the input has more than {most.with_commas()} records and entries"
     fail Failure { trouble: :bad_input, message }
   }
 }

@@ -1,4 +1,5 @@
 // These tests run the real main on a simulated machine.
+import crc
 import random
 import server/scenarios {
   CommandResult, check_all_or_nothing, check_concurrent, read_file_bytes, run_command, write_file,
@@ -49,6 +50,28 @@ fn read_parts(folder: Str) -> List<Registry> {
   parts
 }
 
+// Runs a command whose inputs have these records, and checks its output against the spec.
+fn expect_the_rules(command: Str, shape: model.Shape, all: [model.Value], limit: Int) {
+  result = run_command("{command} -o out --max-entries {limit}")
+  parts = read_parts("out")
+  if all.any(record => not model.fits(shape, [record], limit)) {
+    expect result.exit_code == 1 and result.stderr.contains("alone needs") and parts.is_empty()
+    number = result.stderr.words().get(2)?.to_int() else panic("it names a record")
+    expect not model.fits(shape, [all[number - 1]], limit)
+    return
+  }
+
+  expect result == CommandResult {}
+  expect parts.flat_map(part => model.records_of(part)).sorted() == all.sorted()
+  expect (parts.size == 1) == model.fits(shape, all, limit)
+  for part in parts {
+    pools = part.pools.map(pool => model.values_of(part, pool))
+    expect pools == model.needed(shape, model.records_of(part))
+    expect pools.all(pool => pool.size <= limit)
+    expect part.layout() == model.registry_of(shape, [])
+  }
+}
+
 test "a merge keeps every rule of the spec" (seed: u32) with scenarios {
   with_tool(() => {
     var rng = random.new(seed), all = List<model.Value>(), names = ""
@@ -61,23 +84,60 @@ test "a merge keeps every rule of the spec" (seed: u32) with scenarios {
       all.extend(records)
     }
 
-    limit = 1 + rng.below(8)
-    result = run_command("merge{names} -o out --max-entries {limit}")
-    parts = read_parts("out")
-    if all.any(record => not model.fits(shape, [record], limit)) {
-      expect result.exit_code == 1 and result.stderr.contains("alone needs") and parts.is_empty()
-      return
+    expect_the_rules("merge{names}", shape, all, 1 + rng.below(8))
+  })
+}
+
+test "pack keeps every rule of the spec" (seed: u32) with scenarios {
+  with_tool(() => {
+    var rng = random.new(seed)
+    shape = model.random_shape(edit rng)
+    records = model.random_records(edit rng, shape, 20)
+    var text = listing.heading(model.registry_of(shape, []))
+    for record in records {
+      text.add(
+        record.map(field => field.replace(`\`, `\\`).replace("\t", `\x09`)).join("\t") + "\n"
+      )
     }
 
-    expect result == CommandResult {}
-    expect parts.flat_map(part => model.records_of(part)).sorted() == all.sorted()
-    expect (parts.size == 1) == model.fits(shape, all, limit)
-    for part in parts {
-      pools = part.pools.map(pool => model.values_of(part, pool))
-      expect pools == model.needed(shape, model.records_of(part))
-      expect pools.all(pool => pool.size <= limit)
-    }
+    write_file("listing", text)
+    expect_the_rules("pack listing", shape, records, 1 + rng.below(8))
   })
+}
+
+test "a file that's named twice gives its records twice" with scenarios {
+  with_tool(() => {
+    expect run_command("merge north north -o out") == CommandResult {}
+    expect read_file_bytes("out/part-0001.pool") == file_of(north + north)
+  })
+}
+
+test "inputs with no records give one file, however many entries they have" with scenarios {
+  with_tool(() => {
+    write_file("none", format.encode(model.registry_of(model.parcels, [], model.values(north))))
+    expect run_command("merge none none -o out --max-entries 1") == CommandResult {}
+    expect read_parts("out") == [model.registry_of(model.parcels, [])]
+  })
+}
+
+test "a record that's too large is numbered from 1, through all the inputs" with scenarios {
+  with_tool(() => {
+    corners: model.Shape = [[], [0, 0]]
+    write_file("a", format.encode(model.registry_of(corners, model.values(["1,x,x", "2,y,y"]))))
+    write_file("b", format.encode(model.registry_of(corners, model.values(["3,x,y", "4,z,z"]))))
+    expect run_command("merge a b -o out --max-entries 1")
+      == refusal(1, "record 3 alone needs more entries than --max-entries allows")
+  })
+}
+
+test "records and entries are counted together, through all the inputs" {
+  // Each has two records, two towns, two streets and one category.
+  inputs = List.filled(2, model.registry_of(model.parcels, model.values(north)))
+  expect check_row_count(inputs, 14) succeeds
+  expect check_row_count(inputs, 13) fails Failure {
+    trouble: :bad_input,
+    message: "the input has more than 13 records and entries",
+  }
 }
 
 test "show prints the same records before a merge and after it" with scenarios {
@@ -114,6 +174,45 @@ test "a bad input is named, and nothing is written" with scenarios {
     expect run_command("merge -o out").exit_code == 2
     expect run_command("merge north -o out --max-entries 65537").exit_code == 2
     expect read_file_bytes("out/part-0001.pool") is none
+  })
+}
+
+test "inputs that differ in one name or one reference are refused" with scenarios {
+  with_tool(() => {
+    var other = model.registry_of(model.parcels, [])
+    match each(0..4) {
+      0 => other.pools[2].name = "owners"
+      1 => other.records.name = "parcels"
+      2 => other.records.columns.reverse()
+      else => other.pools[1].columns.clear()
+    }
+
+    write_file("other", format.encode(other))
+    expect run_command("merge north south other -o out")
+      == refusal(1, "other: its pools or columns differ from those of north")
+  })
+}
+
+// A checksum stops most damage before the tables are read, so this mends it afterward.
+test "a changed file with a right checksum is refused, or merged as it reads" (seed: u32)
+    with scenarios {
+  with_tool(() => {
+    var rng = random.new(seed), file = file_of(north + south)
+    file.truncate(file.size - 4)
+    most = if rng.chance(0.5) { 3 } else { 256 }
+    for _ in 0..=rng.below(2) { file[5 + rng.below(file.size - 5)] = u8(rng.below(most)) }
+    file.put_le32(crc.crc32(0, file))
+    write_file("changed", file)
+
+    held = format.decode(file) catch damage {
+      expect run_command("merge changed -o out") == refusal(1, "changed: {damage.message}")
+      expect read_parts("out").is_empty()
+      return
+    }
+
+    expect run_command("merge changed changed -o out --max-entries 2").exit_code == 0
+    expect read_parts("out").flat_map(part => model.records_of(part)).sorted()
+      == (model.records_of(held) + model.records_of(held)).sorted()
   })
 }
 

@@ -31,6 +31,8 @@ test "a mistake is reported with its line" {
   expect pack("") fails BadLine { number: 1, problem: :bad_heading }
   expect pack("pool a\n") fails BadLine { number: 2, problem: :bad_heading }
   expect pack("table a\n") fails BadLine { number: 1, problem: :bad_heading }
+  expect pack("pool a\npool\n") fails BadLine { number: 2, problem: :bad_heading }
+  expect pack(concat(["pool ", [0xff]])) fails BadLine { number: 1, problem: :bad_heading }
   expect pack("pool a\nrecords a\n") fails BadLine { number: 2, problem: :bad_name }
   expect pack("pool a a\n") fails BadLine { number: 1, problem: :unknown_pool }
   expect pack("{heading}p\ta\tb\n") fails BadLine { number: 5, problem: :too_few_fields }

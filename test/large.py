@@ -75,11 +75,27 @@ def merge(name, districts):
     inputs = [f"{name}-{i}.pool" for i in range(len(districts))]
     for path, records in zip(inputs, districts):
         write(path, records)
-    subprocess.run([os.environ["PROGRAM"], "merge", *inputs, "-o", name], check=True)
+    return run(name, ["merge", *inputs], [record for records in districts for record in records])
 
+
+def fields(value):
+    return [value[0], *(field for part in value[1:] for field in fields(part))]
+
+
+def pack(name, records):
+    """Does the same for a listing."""
+    with open(f"{name}.txt", "wb") as file:
+        for number, (table, targets) in enumerate(LAYOUT, 1):
+            kind = "pool" if number < len(LAYOUT) else "records"
+            file.write(" ".join([kind, table, *(LAYOUT[pool][0] for pool in targets)]).encode() + b"\n")
+        file.writelines(b"\t".join(fields(record)) + b"\n" for record in records)
+    return run(name, ["pack", f"{name}.txt"], records)
+
+
+def run(name, arguments, records):
+    subprocess.run([os.environ["PROGRAM"], *arguments, "-o", name], check=True)
     outputs = [read(path) for path in sorted(glob.glob(f"{name}/*"))]
-    before = Counter(record for records in districts for record in records)
-    assert Counter(record for tables in outputs for record in tables[-1]) == before
+    assert Counter(record for tables in outputs for record in tables[-1]) == Counter(records)
     assert all(tables == needed(tables[-1]) for tables in outputs)
     return [[len(pool) for pool in tables[:-1]] for tables in outputs]
 
@@ -93,6 +109,8 @@ def test_the_limit():
     first = [parcel(n, 0, n) for n in range(LIMIT)]
     assert merge("full", [first, first[-9:]]) == [[1, 1, 7, LIMIT]]
     assert merge("over", [first, [parcel(0, 0, LIMIT)]]) == [[1, 1, 7, LIMIT], [1, 1, 1, 1]]
+    assert pack("packed-full", first + first[-9:]) == [[1, 1, 7, LIMIT]]
+    assert pack("packed-over", first + [parcel(0, 0, LIMIT)]) == [[1, 1, 7, LIMIT], [1, 1, 1, 1]]
 
 
 def test_shuffled_regions():

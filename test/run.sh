@@ -36,6 +36,29 @@ sort expected > sorted
 expect_exit 3 "$PROGRAM" merge north/* -o all
 expect_text err 'already exists'
 
+# An empty folder may be the output, but one with any file in it is left alone.
+mkdir empty kept
+echo mine > kept/notes
+expect_exit 0 "$PROGRAM" merge north/* -o empty
+cmp empty/part-0001.pool north/part-0001.pool
+expect_exit 3 "$PROGRAM" merge north/* -o kept
+[ "$(ls -A kept)" = notes ]
+[ "$(cat kept/notes)" = mine ]
+
+# No part takes another's name when their numbers pass four digits, and they merge back into one.
+awk 'BEGIN { print "pool plots\nrecords parcels plots"; for (n = 0; n < 10001; n++) print n "\t" n }' > plots
+expect_exit 0 "$PROGRAM" pack plots -o many --max-entries 1
+[ "$(ls many | wc -l)" -eq 10001 ]
+expect_exit 0 "$PROGRAM" merge many/* -o one
+[ "$(ls one)" = part-0001.pool ]
+sort plots > sorted
+"$PROGRAM" show one/* | sort | diff sorted -
+
+if [ -w /dev/full ]; then
+  expect_exit 3 sh -c '"$PROGRAM" show one/* > /dev/full'
+  expect_text err 'the output is incomplete'
+fi
+
 echo 'a list of parcels' > in
 expect_exit 1 "$PROGRAM" merge in -o merged
 expect_text err "isn't a pooled record file"
