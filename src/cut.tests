@@ -37,6 +37,12 @@ test "an entry that many records share doesn't scatter those that share rare one
   expect placement.loads.size == 4
 }
 
+test "an entry is still followed after many users that don't fit, if others between them do" {
+  // There are four kinds of record, in turn, and a file has room for one kind.
+  records = List.filled_by(8 * max_misses, i => model.values(["{i},{i % 2},{i / 2 % 2}"])[0])
+  expect cut_all(two_pools, records, 1).loads.size == 4
+}
+
 test "a record that no file can hold is refused" {
   expect cut_all([[], [0, 0]], model.values(["1,a,a", "2,a,b"]), 1) fails RecordTooLarge {
     record: 1,

@@ -90,13 +90,28 @@ test "records that are linked by shared entries stay together if they fit" (seed
   }
 }
 
-test "small groups fill the room that large ones leave" {
-  // The towns have 1, 3, 1, 3 and 6 streets. Only York has to be cut.
+// Makes a record for each street of each town.
+fn streets_of(towns: [(Str, Int)]) -> Registry {
   var records = List<model.Value>()
-  for (town, streets) in [("Ayr", 1), ("Bath", 3), ("Deal", 1), ("Hull", 3), ("York", 6)] {
+  for (town, streets) in towns {
     for street in 0..streets { records.push(["", "{street}", town]) }
   }
 
-  expect rows_of_files(model.registry_of([[], [0], [1]], records), 4)
-    == [[8, 9, 10, 11], [0, 4, 12, 13], [1, 2, 3], [5, 6, 7]]
+  model.registry_of([[], [0], [1]], records)
+}
+
+test "small groups fill the room that large ones leave" {
+  // Only York has to be cut.
+  registry = streets_of([("Ayr", 1), ("Bath", 3), ("Deal", 1), ("Hull", 3), ("York", 6)])
+  expect rows_of_files(registry, 4) == [[8, 9, 10, 11], [0, 4, 12, 13], [1, 2, 3], [5, 6, 7]]
+}
+
+test "a group that exactly fills a file isn't cut to use the room in another" {
+  registry = streets_of([("York", 6), ("Bath", 4), ("Ayr", 1), ("Deal", 1), ("Hull", 1)])
+  expect rows_of_files(registry, 4).has([6, 7, 8, 9])
+}
+
+test "the largest groups are placed first, which saves a file here" {
+  registry = streets_of([("Ayr", 1), ("Bath", 1), ("Deal", 3), ("Hull", 3), ("York", 4)])
+  expect rows_of_files(registry, 4) == [[8, 9, 10, 11], [0, 2, 3, 4], [1, 5, 6, 7]]
 }

@@ -36,6 +36,10 @@ sort expected > sorted
 expect_exit 3 "$PROGRAM" merge north/* -o all
 expect_text err 'already exists'
 
+# The umask alone decides who may read the parts.
+(umask 002 && "$PROGRAM" merge north/* -o shared)
+ls -l shared/part-0001.pool | grep -q '^-rw-rw-r--'
+
 # An empty folder may be the output, but one with any file in it is left alone.
 mkdir empty kept
 echo mine > kept/notes
