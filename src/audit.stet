@@ -21,7 +21,6 @@ fn total(prints: [Fingerprint]) -> Fingerprint {
   var sum = Fingerprint {}
   for at, print in prints {
     invariant sum.records == prints[..at].sum(each => each.records)
-    invariant sum.hash == prints[..at].sum(each => each.hash) % (1 << 64)
 
     sum = Fingerprint { records: sum.records + print.records, hash: sum.hash +% print.hash }
   }
@@ -166,17 +165,13 @@ fn has_unused_entry(registry: Registry) -> Bool {
   claim result or uses_every_entry(registry)
 
   var used = registry.pools.map(pool => List.filled(pool.size(), false))
-  for number, pool in registry.pools {
+  for pool in registry.pools {
     invariant are_marked_rightly(used, registry)
 
-    prove meaning.is_linked_at(tables_of(registry), number)
-      and identical(tables_of(registry)[number], pool)
     mark_used(pool, edit used)
   }
 
-  prove identical(tables_of(registry)[registry.pools.size], registry.records)
   mark_used(registry.records, edit used)
-  prove are_marked_rightly(used, registry)
   used.any(entries => entries.has(false))
 }
 

@@ -23,12 +23,6 @@ pub proof fn alike_layouts_fit_alike(a: [Table], b: [Table], limit: Int) {
   require are_alike(a, b)
   claim every records: List<Value> {
     fit_in_one_file(records, a, limit) == fit_in_one_file(records, b, limit)
-  } by {
-    unfold fit_in_one_file(records, a, limit)
-    unfold fit_in_one_file(records, b, limit)
-    prove every file: Registry {
-      are_alike(tables_of(file), a) == are_alike(tables_of(file), b)
-    }
   }
 }
 
@@ -37,11 +31,9 @@ pub proof fn tidy_is_smallest(tidy: Registry, layout: [Table], limit: Int) {
   require is_tidy(tidy), are_alike(tables_of(tidy), layout)
   claim if fit_in_one_file(records_of(tidy), layout, limit) { is_within_limit(tidy, limit) }
 
-  unfold fit_in_one_file(records_of(tidy), layout, limit)
   prove every other: Registry {
     if can_hold(other, records_of(tidy), layout, limit) { is_within_limit(tidy, limit) }
   } by {
-    prove are_alike(tables_of(tidy), tables_of(other))
     prove every number, pool in tidy.pools { pool.size() <= other.pools[number].size() } by {
       needs_as_many(tidy, other, number)
     }
@@ -62,9 +54,6 @@ proof fn needs_as_many(tidy: Registry, other: Registry, number: Int) {
   rows = range_list(0, tidy.pools[number].size())
   values =
     range_list(0, other.pools[number].size()).map(row => value_of(tables_of(other), number, row))
-  prove every row in 0..other.pools[number].size() {
-    values[row] == value_of(tables_of(other), number, row)
-  }
 
   prove every row in rows { values.has(value_of(tables_of(tidy), number, row)) } by {
     is_needed(tidy, other, number, row)
@@ -92,18 +81,12 @@ pub proof fn entries_differ(registry: Registry, number: Int, a: Int, b: Int) {
 
   all = tables_of(registry)
   pool = registry.pools[number]
-  prove is_linked_at(all, number)
   if value_of(all, number, a) == value_of(all, number, b) {
     value_is(all, number, a)
     value_is(all, number, b)
     prove every i, column in pool.columns { column.index(a) == column.index(b) } by {
-      prove value_of(all, number, a).parts[i] == value_of(all, number, b).parts[i]
       entries_differ(registry, column.pool, column.index(a), column.index(b))
     }
-
-    prove pool.row(a).indexes == pool.row(b).indexes
-    tables.precedes_is_strict(pool.row(a), pool.row(b))
-    tables.precedes_is_strict(pool.row(b), pool.row(a))
   }
 }
 
@@ -116,9 +99,9 @@ proof fn is_needed(tidy: Registry, other: Registry, number: Int, row: Int) {
   claim has_value(tables_of(other), number, value_of(tables_of(tidy), number, row))
 
   all = tables_of(tidy)
-  if number == tidy.pools.size {
-    prove records_of(other).has(records_of(tidy)[row])
-  } else {
+
+  // A record is there by assumption, and an entry is a part of the row that uses it.
+  if number < tidy.pools.size {
     prove is_used(all, number, row)
     prove every user in number + 1..all.size {
       every i, column in all[user].columns {
@@ -129,7 +112,6 @@ proof fn is_needed(tidy: Registry, other: Registry, number: Int, row: Int) {
         }
       }
     } by {
-      prove is_linked_at(all, user)
       is_needed(tidy, other, user, at)
       has_its_parts(all, tables_of(other), user, at, i)
     }
@@ -152,8 +134,5 @@ proof fn has_its_parts(all: [Table], other: [Table], number: Int, row: Int, i: I
     }
   } by {
     value_is(other, number, place)
-    prove value_of(other, number, place).parts[i]
-      == value_of(other, column.pool, other[number].columns[i].index(place))
-    prove other[number].columns[i].index(place) < other[column.pool].size()
   }
 }

@@ -59,8 +59,6 @@ pub fn allows_layout(registry: Registry) -> Bool {
 
   pools = registry.pools
   for number, pool in pools {
-    invariant has_valid_layout(pools[..number])
-
     if number == max_pools or not can_follow(pool, pools[..number]) { return false }
   }
 
@@ -178,7 +176,6 @@ pub fn encode(registry: Registry) -> List<u8> {
   }
 
   write_table(registry.records, edit out)
-  prove out == "POOL\x01".bytes + body_bytes(registry)
   out.put_le32(crc.crc32(0, out))
   out
 }
@@ -204,37 +201,19 @@ fn write_heading(table: Table, edit out: List<u8>) {
   out.push(u8(table.name.size))
   out.extend(table.name)
   out.push(u8(table.columns.size))
-  spec start = out
-  for i, column in table.columns {
-    invariant out == start + table.columns[..i].map(each => byte(each.pool))
-
-    out.push(u8(column.pool))
-  }
+  for column in table.columns { out.push(u8(column.pool)) }
 }
 
 fn write_column(column: Column, edit out: List<u8>) {
   claim out == old out + column_bytes(column)
 
   out.put_le16s(column.indexes, index => u16(index))
-  spec added = out[(old out).size..]
-  prove every row in 0..column.indexes.size {
-    added[2 * row] == column_bytes(column)[2 * row]
-      and added[2 * row + 1] == column_bytes(column)[2 * row + 1]
-  }
-
-  proof pairs_are_equal(added, column_bytes(column), column.indexes.size)
 }
 
 fn write_texts(texts: Texts, edit out: List<u8>) {
   claim out == old out + texts_bytes(texts)
 
-  for row in 0..texts.count() {
-    invariant out + sizes_bytes(texts, row, texts.count())
-      == old out + sizes_bytes(texts, 0, texts.count())
-
-    leb128.put(edit out, u64(texts.at(row).size))
-  }
-
+  for row in 0..texts.count() { leb128.put(edit out, u64(texts.at(row).size)) }
   out.extend(texts.bytes)
 }
 
@@ -260,12 +239,6 @@ pub fn decode(file: [u8]) -> Registry fails Damaged {
     if is_valid(held) and file == file_bytes(held) { succeeds and result == held }
   }
 
-  prove every held: Registry {
-    if file == file_bytes(held) { is_framed(file, body_bytes(held)) }
-  } by {
-    unfold file_bytes(held)
-  }
-
   body = checked_body(file)
   read_registry(body) catch cursor.Error(_) { fail :truncated }
 }
@@ -289,14 +262,7 @@ fn read_registry(body: [u8]) -> Registry {
   }
 
   var input = cursor.new(body), pools = List<Table>()
-  count = Int(input.u8())
-  prove every held: Registry {
-    if is_valid(held) and body == body_bytes(held) {
-      count == held.pools.size and is_next(held, pools, input.rest)
-    }
-  }
-
-  for _ in 0..count {
+  for _ in 0..Int(input.u8()) {
     invariant are_sound(pools) and has_valid_layout(pools)
     invariant every held: Registry {
       if is_valid(held) and body == body_bytes(held) { is_next(held, pools, input.rest) }
@@ -307,12 +273,7 @@ fn read_registry(body: [u8]) -> Registry {
   }
 
   records = read_records(edit input, pools)
-  registry = Registry { pools, records }
-  prove every number in 0..registry.pools.size + 1 {
-    meaning.is_linked_at(tables_of(registry), number)
-  }
-
-  registry
+  Registry { pools, records }
 }
 
 fn read_pool(edit input: Cursor, pools: [Table]) -> Table {
@@ -331,22 +292,11 @@ fn read_pool(edit input: Cursor, pools: [Table]) -> Table {
     if is_valid(held) and is_next(held, pools, input.rest) and pools.size < held.pools.size {
       comes_next(held.pools[pools.size], pools, input.rest)
     }
-  } by {
-    next_pool(held, pools, input.rest)
   }
 
-  spec rest = input.rest
   pool = read_table(edit input, pools)
   if pool.size() > max_entries { fail Damaged.pool_too_large }
   if not pool.is_sorted() { fail Damaged.unsorted_pool }
-  prove every held: Registry {
-    if is_valid(held) and is_next(held, pools, rest) and pools.size < held.pools.size {
-      is_next(held, pools + [pool], input.rest)
-    }
-  } by {
-    next_pool(held, pools, rest)
-  }
-
   pool
 }
 
@@ -357,14 +307,6 @@ fn read_records(edit input: Cursor, pools: [Table]) -> Table {
     if is_valid(held) and is_next(held, pools, old input.rest) and pools.size == held.pools.size {
       succeeds and result == held.records
     }
-  }
-
-  prove every held: Registry {
-    if is_valid(held) and is_next(held, pools, input.rest) and pools.size == held.pools.size {
-      comes_next(held.records, pools, input.rest) and input.rest == table_bytes(held.records)
-    }
-  } by {
-    table_fits(held, pools.size)
   }
 
   records = read_table(edit input, pools)
@@ -389,42 +331,12 @@ fn read_table(edit input: Cursor, pools: [Table]) -> Table {
   }
 
   (name, targets) = read_heading(edit input, pools)
-  spec after_heading = input.rest
-  prove every held: Table {
-    if comes_next(held, pools, start) {
-      after_heading
-        == leb128.encoding(held.size())
-          + held.columns.flat_map(column_bytes)
-          + texts_bytes(held.texts)
-          + start[table_bytes(held).size..]
-    }
-  } by {
-    unfold table_bytes(held)
-  }
 
   // Each row takes at least a byte, so a small file can't ask for much memory.
   rows = read_size(edit input)
-  spec after_size = input.rest
-  prove every held: Table {
-    if comes_next(held, pools, start) {
-      rows == held.size()
-        and after_size
-          == held.columns.flat_map(column_bytes)
-            + texts_bytes(held.texts)
-            + start[table_bytes(held).size..]
-    }
-  }
-
   if rows > input.remaining() { fail Damaged.truncated }
 
   columns = read_columns(edit input, targets, rows, pools)
-  prove every held: Table {
-    if comes_next(held, pools, start) {
-      columns == held.columns
-        and input.rest == texts_bytes(held.texts) + start[table_bytes(held).size..]
-    }
-  }
-
   Table { name, texts: read_texts(edit input, rows), columns }
 }
 
@@ -473,7 +385,6 @@ fn read_columns(edit input: Cursor, targets: [u8], rows: Size, pools: [Table]) -
 
   var columns = List<Column>()
   for i, target in targets {
-    invariant columns.size == i and every column in columns { column_fits(column, rows, pools) }
     invariant every held: List<Column> {
       if columns_come_next(held, targets, rows, pools, old input.rest) {
         columns == held[..i] and old input.rest == held[..i].flat_map(column_bytes) + input.rest
@@ -501,11 +412,6 @@ fn read_column(edit input: Cursor, target: u8, rows: Size, pools: [Table]) -> Co
   pool = pools.get(target) else fail Damaged.bad_column
   bytes = input.bytes(2 * rows)
   indexes = bytes.load_le16s(index => u32(index))
-  prove every held: Column {
-    if bytes == column_bytes(held) and every index in held.indexes { index < 65_536 } {
-      indexes == held.indexes
-    }
-  }
 
   if indexes.any(index => index >= pool.size()) { fail Damaged.bad_index }
   Column { pool: target, indexes }
@@ -533,14 +439,6 @@ fn read_texts(edit input: Cursor, rows: Size) -> Texts {
               + held.bytes
               + (old input.rest)[texts_bytes(held).size..]
       }
-    }
-
-    prove every held: Texts {
-      if held.count() == rows and ends == held.ends[..row] {
-        end + held.text(row).size == held.ends[row] <= held.bytes.size
-      }
-    } by {
-      unfold held.text(row)
     }
 
     size = read_size(edit input)

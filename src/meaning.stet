@@ -46,13 +46,6 @@ pub proof fn value_is(all: [Table], number: Int, row: Int) {
   claim every i, column in all[number].columns {
     value_of(all, number, row).parts[i] == value_of(all, column.pool, column.index(row))
   }
-
-  prove every count in 0..all[number].columns.size + 1 {
-    every i in 0..count {
-      parts_of(all, number, row, count)[i]
-        == value_of(all, all[number].columns[i].pool, all[number].columns[i].index(row))
-    }
-  }
 }
 
 // What each record resolves to, in order.
@@ -113,11 +106,6 @@ pub proof fn alike_in_parts(a: Registry, b: Registry) {
   require are_alike(tables_of(a), tables_of(b))
   claim a.pools.size == b.pools.size and have_same_layout(a.records, b.records)
   claim every number, pool in a.pools { have_same_layout(pool, b.pools[number]) }
-
-  prove have_same_layout(tables_of(a)[a.pools.size], tables_of(b)[a.pools.size])
-  prove every number in 0..a.pools.size {
-    have_same_layout(tables_of(a)[number], tables_of(b)[number])
-  }
 }
 
 // Whether it's sound, and has nothing that its records don't need.
@@ -157,11 +145,4 @@ pub proof fn equal_rows_have_equal_values(
 
   value_is(a, number, row)
   value_is(b, number, other)
-  prove every i, column in a[number].columns {
-    column.index(row) == b[number].columns[i].index(other)
-  } by {
-    prove a[number].row(row).indexes[i] == b[number].row(other).indexes[i]
-  }
-
-  prove value_of(a, number, row).parts == value_of(b, number, other).parts
 }

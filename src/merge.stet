@@ -35,13 +35,7 @@ pub fn merge(take inputs: List<Registry>) -> Registry {
   claim are_alike(tables_of(result), tables_of(first)) and is_tidy(result)
 
   prune_each(edit inputs, proof_only(first))
-  while inputs.size > 1 {
-    invariant are_tidy(inputs, first) and all_records(inputs) == all_records(old inputs)
-
-    inputs = merge_round(inputs, proof_only(first))
-  }
-
-  prove inputs == [inputs[0]]
+  while inputs.size > 1 { inputs = merge_round(inputs, proof_only(first)) }
   inputs.remove(0)
 }
 
@@ -52,19 +46,14 @@ fn prune_each(edit inputs: [Registry], first: ProofOnly<Registry>) {
     and all_records(inputs) == all_records(old inputs)
 
   inputs.parallel_each((at, edit input) => {
-    invariant inputs.size == (old inputs).size
     invariant every done in 0..at {
       is_tidy(inputs[done])
         and are_alike(tables_of(inputs[done]), tables_of(first))
         and records_of(inputs[done]) == records_of((old inputs)[done])
     }
 
-    invariant every left in at..inputs.size { identical(inputs[left], (old inputs)[left]) }
-
     input = prune.pruned(input)
   })
-
-  proof flat_map_same(inputs, records_of, old inputs, records_of)
 }
 
 fn merge_round(take inputs: List<Registry>, first: ProofOnly<Registry>) -> List<Registry> {
@@ -89,16 +78,8 @@ fn merge_round(take inputs: List<Registry>, first: ProofOnly<Registry>) -> List<
   })
 
   proof flat_map_same(batches, all_records, had, all_records)
-  spec done = batches
   var merged = List<Registry>()
-  for at, batch in take batches {
-    invariant merged.size == at
-      and are_tidy(merged, first)
-      and all_records(merged) == done[..at].flat_map(all_records)
-
-    merged.append(batch)
-  }
-
+  for batch in take batches { merged.append(batch) }
   merged
 }
 
@@ -109,7 +90,6 @@ fn in_batches(take inputs: List<Registry>, first: ProofOnly<Registry>) -> List<L
 
   var batches = List<List<Registry>>(), batch = List<Registry>()
   for at, input in take inputs {
-    invariant every full in batches { full.size > 0 and are_tidy(full, first) }
     invariant are_tidy(batch, first) and (at == 0 or batch.size > 0)
     invariant batches.flat_map(all_records) + all_records(batch) == all_records((old inputs)[..at])
 
@@ -129,20 +109,13 @@ fn merge_batch(take inputs: List<Registry>, first: ProofOnly<Registry>) -> Regis
   proof layouts_agree(inputs, first)
   var merged = inputs[0].layout()
   var maps = List.filled(inputs.size, List<List<u32>>())
-  spec layout = merged
   for number in 0..merged.pools.size {
-    invariant merged.pools.size == layout.pools.size and identical(merged.records, layout.records)
-    invariant every left in number..merged.pools.size {
-      identical(merged.pools[left], layout.pools[left])
-    }
-
     invariant are_intact_from(inputs, old inputs, number)
     invariant maps.size == inputs.size and every map in maps { map.size == number }
     invariant every done in 0..number { is_merged(old inputs, done, merged.pools[done], maps) }
 
     spec (had_pools, had_maps) = (merged.pools, maps)
     sources = take_pools(edit inputs, number)
-    prove every i, source in sources { identical(source, (old inputs)[i].pools[number]) }
     merge_pool(
       sources,
       edit merged.pools[number],
@@ -196,16 +169,7 @@ fn translate_each(edit sources: [Table], maps: Maps) {
   claim sources.size == (old sources).size
     and every i, source in sources { is_translation(source, (old sources)[i], maps[i]) }
 
-  sources.parallel_each((at, edit source) => {
-    invariant sources.size == (old sources).size
-    invariant every done in 0..at {
-      is_translation(sources[done], (old sources)[done], maps[done])
-    }
-
-    invariant every left in at..sources.size { identical(sources[left], (old sources)[left]) }
-
-    translate(edit source, maps[at])
-  })
+  sources.parallel_each((at, edit source) => translate(edit source, maps[at]))
 }
 
 // Translating keeps the order of indexes. So each source is still sorted, now by the merged indexes
@@ -232,40 +196,16 @@ fn merge_pool(
   claim maps.size == inputs.size and every i, map in maps { extends(map, (old maps)[i]) }
   claim is_merged(inputs, number, merged, maps)
 
-  prove every i, source in sources { is_rectangular(source) } by {
-    prove is_linked_at(tables_of(inputs[i]), number)
-  }
-
   translate_each(edit sources, maps)
   prove every i, source in sources { rises(source) } by {
-    prove every done in 0..number {
-      maps[i][done].size == inputs[i].pools[done].size() and ascends(maps[i][done])
-    } by {
-      unfold is_merged(inputs, done, earlier[done], maps)
-    }
-
     still_rises(inputs[i], number, source, maps[i])
   }
 
   translations = union.merge_pool(sources, edit merged)
-  spec places = translations
-  for at, map in take translations {
-    invariant maps.size == inputs.size
-    invariant every done in 0..at {
-      extends(maps[done], (old maps)[done]) and maps[done][number] == places[done]
-    }
-
-    invariant every left in at..maps.size { identical(maps[left], (old maps)[left]) }
-
-    maps[at].push(map)
-  }
+  for at, map in take translations { maps[at].push(map) }
 
   prove every i, input in inputs { is_mapped(input, number, merged, maps[i]) } by {
     placing_maps(input, number, sources[i], merged, (old maps)[i], maps[i])
-  }
-
-  prove every place in 0..merged.size() { comes_from_input(maps, number, place) } by {
-    prove union.has_origin(places, place)
   }
 }
 
@@ -289,30 +229,16 @@ fn add_records(
     and are_alike(tables_of(merged), tables_of(inputs[0]))
     and records_of(merged) == all_records(inputs)
 
-  prove every i, table in records { is_rectangular(table) } by {
-    prove is_linked_at(tables_of(inputs[i]), merged.pools.size)
-  }
-
   translate_each(edit records, maps)
   spec sources = records
   proof starts_sound(inputs, merged, maps)
   for at, source in take records {
-    invariant identical(merged.pools, (old merged).pools)
-      and have_same_layout(merged.records, (old merged).records)
-    invariant is_rectangular(merged.records) and is_sound(merged)
+    // The records so far resolve as they did in their inputs.
     invariant records_of(merged) == all_records(inputs[..at])
-    invariant every done in 0..at { is_within(inputs[done].records, merged.records, maps[done]) }
 
     spec had = merged
     merged.records.append(source)
-    prove every number, pool in merged.pools { is_mapped(inputs[at], number, pool, maps[at]) } by {
-      unfold is_merged(inputs, number, pool, maps)
-    }
-
     proof appending_records(had, merged, inputs[at], sources[at], maps[at])
-    prove every done in 0..at { is_within(inputs[done].records, merged.records, maps[done]) } by {
-      stays_within(inputs[done].records, had.records, merged.records, maps[done])
-    }
   }
 
   proof ends_tidy(inputs, merged, maps)

@@ -47,50 +47,28 @@ fn self_contained(pools: [Table], take records: Table) -> Registry {
     invariant kept.size == all.size
       and ranks.size == pools.size
       and identical(kept[pools.size], old records)
-    invariant every done in number..pools.size {
-      is_selection(kept[done], pools[done], ranks[done].members)
-    }
 
     invariant every done in number..pools.size { lists_used(kept, done, ranks[done].members) }
 
-    spec before = kept
-    prove is_linked_at(all, number)
     prove every user in number + 1..kept.size { stays_within(kept[user], all) } by {
-      prove is_linked_at(all, user)
       if user < pools.size {
         selection_stays_within(kept[user], all, user, ranks[user].members)
       }
     }
 
     rows = used_entries(kept, number)
-    prove every row in rows { row < pools[number].size() }
     kept[number] = kept_rows(pools[number], rows)
     ranks[number] = Ranks.of(rows)
-    prove every done in number..pools.size { lists_used(kept, done, ranks[done].members) } by {
-      lists_used_ignores_earlier(before, kept, done, ranks[done].members)
-    }
   }
 
   spec selected = kept
   spec maps = ranks.map(each => each.members)
-  prove every number in 0..kept.size {
-    is_rectangular(kept[number]) and have_same_layout(kept[number], all[number])
-  } by {
-    prove is_linked_at(all, number)
-  }
 
   prove every number in 0..kept.size { is_covered(kept[number], maps) } by {
-    prove is_linked_at(all, number)
     used_is_covered(kept, maps, number)
   }
 
-  for number in 0..kept.size {
-    invariant kept.size == selected.size
-    invariant every done in 0..number { is_renumbered(kept[done], selected[done], maps) }
-    invariant every left in number..kept.size { identical(kept[left], selected[left]) }
-
-    renumber(edit kept[number], pools, ranks)
-  }
+  for number in 0..kept.size { renumber(edit kept[number], pools, ranks) }
 
   proof pruning_is_right(all, selected, kept, maps)
   spec pruned = kept
@@ -146,19 +124,6 @@ simd fn renumber(edit table: Table, pools: [Table], ranks: [Ranks]) {
   claim is_renumbered(table, old table, maps)
 
   for i in 0..table.columns.size {
-    invariant identical(table.texts, (old table).texts) and have_same_layout(table, old table)
-    invariant every done in 0..i {
-      are_positions(
-        table.columns[done].indexes,
-        (old table).columns[done].indexes,
-        maps[table.columns[done].pool],
-      )
-    }
-
-    invariant every left in i..table.columns.size {
-      identical(table.columns[left], (old table).columns[left])
-    }
-
     pool = table.columns[i].pool
     renumber_column(edit table.columns[i].indexes, pools[pool].size(), ranks[pool])
   }

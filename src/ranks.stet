@@ -32,23 +32,18 @@ pub fn Ranks.of(take members: List<u32>) -> Ranks {
   size = Int(members.last() else 0) / 64 + 1
   var words = List.filled(size, u64(0)), before = List.filled(size, Size(0))
   for at, member in members {
+    // Each member so far has its rank, and the last of them is the highest bit that's set.
     spec last = Int(members.get(at - 1) else 0)
 
-    invariant words.size == size and before.size == size and last / 64 < size
     invariant every done in 0..at { rank(words, before, members[done]) == done }
     invariant every word in 0..size {
       if at == 0 or word > last / 64 { words[word] == 0 }
     }
 
-    invariant if at > 0 { holds(words[last / 64], at - before[last / 64], last % 64) }
-
     word = member / 64
-    spec previous = Int(members.get(at - 1) else 0)
-    prove every done in 0..at { members[done] <= previous and previous < member }
-    prove if at > 0 { previous < member }
     proof {
-      if at > 0 and previous / 64 == word {
-        next_bit(words[word], at - before[word], previous % 64, member % 64)
+      if at > 0 and last / 64 == word {
+        next_bit(words[word], at - before[word], last % 64, member % 64)
       } else {
         first_bit(member % 64)
       }

@@ -55,7 +55,6 @@ pub fn split(take registry: Registry, limit: Int) -> List<Registry> fails Record
 
   files = parallel.map(rows, some_rows => prune.extract(registry, some_rows))
   if not files.all(file => file.is_within(limit)) { panic("a file was given too many entries") }
-  prove every i, file in files { records_of(file) == records_at(registry, rows[i]) }
   proof each_record_is_in_one_file(registry, rows, files)
   files
 }
@@ -98,7 +97,6 @@ fn rows_by_file(file_of: [cut.FileNumber], file_count: Size) -> List<List<u32>> 
 
   var files = List.filled(file_count, List<u32>())
   for at, file in file_of {
-    invariant every record: u32 { copies(files, record) == Int(record < at) }
     invariant at <= 1 << 32
 
     files[file - 1].push(u32(at))

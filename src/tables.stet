@@ -168,19 +168,6 @@ pub proof fn precedes_is_transitive(a: Row, b: Row, c: Row) {
 pub proof fn precedes_is_total(a: Row, b: Row) {
   require a.indexes.size == b.indexes.size
   claim precedes(a, b) or a == b or precedes(b, a)
-
-  if range_list(0, a.indexes.size).find_where(i => a.indexes[i] != b.indexes[i]) is some(first) {
-    prove a.indexes[first] != b.indexes[first]
-    prove every i in 0..first { a.indexes[i] == b.indexes[i] } by {
-      prove range_list(0, a.indexes.size)[i] == i
-    }
-  } else {
-    prove every i in 0..a.indexes.size { a.indexes[i] == b.indexes[i] } by {
-      prove range_list(0, a.indexes.size)[i] == i
-    }
-
-    prove a.indexes == b.indexes
-  }
 }
 
 // Whether each row is below all that follow it. So they're sorted, and no two are equal.
@@ -229,11 +216,6 @@ pub fn Table.is_sorted(self) -> Bool {
   claim result == rises(self)
 
   for row in 1..@size() {
-    invariant every later in 0..row {
-      every earlier in 0..later { precedes(@row(earlier), @row(later)) }
-    }
-
-    proof precedes_is_strict(@row(row - 1), @row(row))
     prove every earlier in 0..row - 1 {
       if precedes(@row(row - 1), @row(row)) { precedes(@row(earlier), @row(row)) }
     } by {
@@ -259,15 +241,10 @@ pub fn Registry.is_sound(self) -> Bool {
   claim if result { is_sound(self) }
 
   for number, pool in @pools {
-    invariant every done in 0..number {
-      is_linked_at(tables_of(self), done) and rises(@pools[done])
-    }
-
     if not (pool.resolves_in(@pools[..number]) and pool.is_sorted()) { return false }
   }
 
   if not @records.resolves_in(@pools) { return false }
-  prove is_linked_at(tables_of(self), @pools.size)
   true
 }
 
@@ -286,15 +263,8 @@ pub fn Registry.is_within(self, limit: Int) -> Bool { @pools.all(pool => pool.si
 pub fn Registry.has_layout_of(self, other: Registry) -> Bool {
   claim result == are_alike(tables_of(self), tables_of(other))
 
-  prove have_same_layout(@records, other.records)
-    == have_same_layout(tables_of(self)[@pools.size], tables_of(other)[other.pools.size])
   if @pools.size != other.pools.size { return false }
   for number, pool in @pools {
-    invariant every done in 0..number {
-      have_same_layout(tables_of(self)[done], tables_of(other)[done])
-    }
-
-    prove identical(tables_of(self)[number], pool)
     if not pool.has_layout_of(other.pools[number]) { return false }
   }
 

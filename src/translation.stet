@@ -8,11 +8,6 @@ pub fn translate(edit table: Table, maps: [List<u32>]) {
   claim if is_rectangular(old table) { is_translation(table, old table, maps) }
 
   for edit column in table.columns { translate_column(edit column.indexes, maps[column.pool]) }
-  prove if is_rectangular(old table) {
-    every row in 0..table.size() {
-      table.row(row).indexes == translated(old table, row, maps).indexes
-    }
-  }
 }
 
 inline fn translate_column(edit indexes: [u32], map: [u32]) {
@@ -77,7 +72,6 @@ pub proof fn translating_keeps_value(
   decreases number
   claim value_of(to, number, place) == value_of(from, number, row)
 
-  prove is_linked_at(from, number)
   prove every i, column in from[number].columns {
     value_of(to, column.pool, to[number].columns[i].index(place))
       == value_of(from, column.pool, column.index(row))
@@ -94,7 +88,6 @@ pub proof fn translating_keeps_value(
 
   value_is(from, number, row)
   value_is(to, number, place)
-  prove value_of(to, number, place).parts == value_of(from, number, row).parts
 }
 
 // Translation tables that keep the order of indexes keep the order of rows.
@@ -108,13 +101,6 @@ pub proof fn translating_keeps_order(table: Table, maps: [List<u32>], a: Int, b:
 
   claim precedes(translated(table, a, maps), translated(table, b, maps))
     == precedes(table.row(a), table.row(b))
-
-  prove every i in 0..table.columns.size {
-    (translated(table, a, maps).indexes[i] < translated(table, b, maps).indexes[i])
-        == (table.row(a).indexes[i] < table.row(b).indexes[i])
-      and (translated(table, a, maps).indexes[i] == translated(table, b, maps).indexes[i])
-        == (table.row(a).indexes[i] == table.row(b).indexes[i])
-  }
 }
 
 // A row's translation doesn't depend on the maps of pools that it can't refer to.
@@ -122,10 +108,6 @@ pub proof fn later_maps_are_ignored(table: Table, a: [List<u32>], b: [List<u32>]
   require 0 <= count <= min(a.size, b.size), every pool in 0..count { a[pool] == b[pool] }
   require every column in table.columns { column.pool < count }
   claim every row in 0..table.size() { translated(table, row, a) == translated(table, row, b) }
-
-  prove every row in 0..table.size() {
-    translated(table, row, a).indexes == translated(table, row, b).indexes
-  }
 }
 
 // Whether each row of `from`, once it's translated, is somewhere in `to`.
@@ -147,20 +129,4 @@ pub proof fn translating_keeps_use(
     have_same_layout(from, to),
     is_within(from, to, maps)
   claim if refers_to(from, pool, entry) { refers_to(to, pool, new_index(maps, pool, entry)) }
-
-  prove every i, column in from.columns {
-    every row, index in column.indexes {
-      if column.pool == pool and index == entry {
-        refers_to(to, pool, new_index(maps, pool, entry))
-      }
-    }
-  } by {
-    prove every place in 0..to.size() {
-      if to.row(place) == translated(from, row, maps) {
-        to.columns[i].indexes[place] == new_index(maps, column.pool, index)
-      }
-    } by {
-      prove to.row(place).indexes[i] == to.columns[i].index(place)
-    }
-  }
 }

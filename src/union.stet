@@ -57,7 +57,7 @@ pub fn merge_pool(sources: [Table], edit merged: Table) -> List<List<u32>> {
     invariant merged.size() == 0 or none_precedes(heads.items(), merged.row(merged.size() - 1))
 
     Head { source, row, .. } = heads.peek() else return translations
-    spec (had_heads, had_translations, had) = (heads.items(), translations, merged)
+    spec (had_heads, had_translations) = (heads.items(), translations)
     prove had_heads[0].source == source
       and had_heads[0].row == row
       and is_head(sources, had_heads[0])
@@ -142,6 +142,5 @@ fn comes_first(a: Head, b: Head) -> Bool {
   claim result == precedes(row_of(a), row_of(b))
 
   if a.text != b.text { return a.text < b.text }
-  proof tables.precedes_is_strict(row_of(a), row_of(b))
   tables.compare(a.table, a.row, b.table, b.row) is :before
 }

@@ -9,10 +9,6 @@ spec fn has_frame(file: [u8]) -> Bool {
       == [u8.wrap(sum), u8.wrap(sum >> 8), u8.wrap(sum >> 16), u8.wrap(sum >> 24)]
 }
 
-spec fn is_framed(file: [u8], body: [u8]) -> Bool {
-  has_frame(file) and file[5..file.size - 4] == body
-}
-
 spec fn column_fits(column: Column, rows: Int, pools: [Table]) -> Bool {
   column.indexes.size == rows
     and column.pool < pools.size
@@ -51,37 +47,4 @@ spec fn is_next(held: Registry, pools: [Table], rest: [u8]) -> Bool {
   pools.size <= held.pools.size
     and pools == held.pools[..pools.size]
     and rest == held.pools[pools.size..].flat_map(table_bytes) + table_bytes(held.records)
-}
-
-proof fn table_fits(held: Registry, number: Int) {
-  require is_valid(held), 0 <= number <= held.pools.size
-  claim fits_after(tables_of(held)[number], held.pools[..number])
-    and are_small(held.pools[..number])
-
-  prove meaning.is_linked_at(tables_of(held), number)
-  prove tables_of(held)[..number] == held.pools[..number]
-}
-
-proof fn next_pool(held: Registry, pools: [Table], rest: [u8]) {
-  require is_valid(held), is_next(held, pools, rest), pools.size < held.pools.size
-
-  spec pool = held.pools[pools.size]
-  claim comes_next(pool, pools, rest)
-  claim is_next(held, pools + [pool], rest[table_bytes(pool).size..])
-
-  table_fits(held, pools.size)
-  prove held.pools[pools.size..] == [pool] + held.pools[pools.size + 1..]
-}
-
-proof fn pairs_are_equal(a: [u8], b: [u8], count: Int) {
-  require a.size == 2 * count, b.size == a.size
-  require every pair in 0..count {
-    a[2 * pair] == b[2 * pair] and a[2 * pair + 1] == b[2 * pair + 1]
-  }
-
-  claim a == b
-
-  prove every at in 0..a.size { a[at] == b[at] } by {
-    prove a[2 * (at / 2)] == b[2 * (at / 2)] and a[2 * (at / 2) + 1] == b[2 * (at / 2) + 1]
-  }
 }

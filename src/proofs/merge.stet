@@ -54,7 +54,6 @@ proof fn layouts_agree(inputs: [Registry], first: Registry) {
       and every number, pool in input.pools { have_same_layout(pool, inputs[0].pools[number]) }
   } by {
     meaning.alike_in_parts(input, first)
-    meaning.alike_in_parts(inputs[0], first)
   }
 }
 
@@ -68,16 +67,6 @@ proof fn stays_merged(
   require is_merged(inputs, number, merged, was), every input in inputs { is_sound(input) }
   require now.size == was.size, every i, map in now { extends(map, was[i]) }
   claim is_merged(inputs, number, merged, now)
-
-  unfold is_merged(inputs, number, merged, was)
-  prove every i, input in inputs { is_mapped(input, number, merged, now[i]) } by {
-    prove is_mapped(input, number, merged, was[i]) and is_linked_at(tables_of(input), number)
-    translation.later_maps_are_ignored(input.pools[number], was[i], now[i], number)
-  }
-
-  prove every place in 0..merged.size() { comes_from_input(now, number, place) } by {
-    prove comes_from_input(was, number, place)
-  }
 }
 
 proof fn still_rises(input: Registry, number: Int, source: Table, map: [List<u32>]) {
@@ -113,15 +102,6 @@ proof fn placing_maps(
     now[number].size == source.size(),
     union.is_placed(source, merged, now[number])
   claim is_mapped(input, number, merged, now)
-
-  prove is_linked_at(tables_of(input), number)
-
-  translation.later_maps_are_ignored(input.pools[number], was, now, number)
-  prove every j in 0..source.size() {
-    every i in 0..j { now[number][i] < now[number][j] }
-  } by {
-    tables.precedes_is_strict(source.row(i), source.row(j))
-  }
 }
 
 // A translated row refers only to entries that the merged pools have.
@@ -139,10 +119,6 @@ proof fn lands_within_pools(
   claim every i, column in tables_of(input)[number].columns {
     column.pool < number
       and translated(tables_of(input)[number], row, map).indexes[i] < pools[column.pool].size()
-  } by {
-    prove is_linked_at(tables_of(input), number)
-    prove column.index(row) < input.pools[column.pool].size()
-      and is_mapped(input, column.pool, pools[column.pool], map)
   }
 }
 
@@ -164,8 +140,6 @@ proof fn starts_sound(inputs: [Registry], merged: Registry, maps: [List<List<u32
     rises(pool)
       and is_rectangular(pool)
       and every i, input in inputs { is_mapped(input, number, pool, maps[i]) }
-  } by {
-    unfold is_merged(inputs, number, pool, maps)
   }
 
   prove every number, pool in merged.pools { is_linked_at(tables_of(merged), number) } by {
@@ -176,7 +150,6 @@ proof fn starts_sound(inputs: [Registry], merged: Registry, maps: [List<List<u32
       }
     } by {
       unfold is_merged(inputs, number, pool, maps)
-      prove comes_from_input(maps, number, place)
       prove every i in 0..maps.size {
         every entry in 0..maps[i][number].size {
           if maps[i][number][entry] == place { index < merged.pools[column.pool].size() }
@@ -184,20 +157,9 @@ proof fn starts_sound(inputs: [Registry], merged: Registry, maps: [List<List<u32
       } by {
         prove is_mapped(inputs[i], number, pool, maps[i])
         lands_within_pools(inputs[i], merged.pools, maps[i], number, entry)
-        prove pool.row(place).indexes[c] == index
       }
     }
   }
-
-  prove is_linked_at(tables_of(inputs[0]), merged.pools.size)
-  prove is_linked_at(tables_of(merged), merged.pools.size)
-}
-
-proof fn stays_within(from: Table, was: Table, now: Table, map: [List<u32>]) {
-  require is_within(from, was, map),
-    was.size() <= now.size(),
-    every row in 0..was.size() { now.row(row) == was.row(row) }
-  claim is_within(from, now, map)
 }
 
 proof fn appending_records(
@@ -225,10 +187,6 @@ proof fn appending_records(
 
   last = now.pools.size
   had = was.records.size()
-  prove is_linked_at(tables_of(was), last)
-  prove every row in 0..source.size() {
-    now.records.row(had + row) == translated(input.records, row, map)
-  }
 
   prove every c, column in now.records.columns {
     every row, index in column.indexes {
@@ -239,20 +197,7 @@ proof fn appending_records(
     if row < had {
       prove was.records.row(row).indexes[c] == index
         and was.records.columns[c].indexes[row] == index
-    } else {
-      prove now.records.row(had + (row - had)) == translated(input.records, row - had, map)
-      lands_within_pools(input, now.pools, map, last, row - had)
     }
-  }
-
-  prove every number in 0..last + 1 { is_linked_at(tables_of(now), number) } by {
-    prove is_linked_at(tables_of(was), number)
-  }
-
-  prove every table in 0..last + 1 {
-    every column in tables_of(was)[table].columns { column.pool < table }
-  } by {
-    prove is_linked_at(tables_of(was), table)
   }
 
   prove every row in 0..had {
@@ -261,21 +206,10 @@ proof fn appending_records(
     meaning.equal_rows_have_equal_values(tables_of(was), tables_of(now), last, row, row)
   }
 
-  prove are_alike(tables_of(input), tables_of(now))
-  prove last == 0 or is_mapped(input, last - 1, now.pools[last - 1], map)
   prove every row in 0..source.size() {
     value_of(tables_of(now), last, had + row) == value_of(tables_of(input), last, row)
   } by {
     translation.translating_keeps_value(tables_of(input), tables_of(now), map, last, row, had + row)
-  }
-
-  prove every row in 0..now.records.size() {
-    records_of(now)[row] == (records_of(was) + records_of(input))[row]
-  } by {
-    if row >= had {
-      prove value_of(tables_of(now), last, had + (row - had))
-        == value_of(tables_of(input), last, row - had)
-    }
   }
 }
 
@@ -287,22 +221,12 @@ proof fn stays_used(input: Registry, merged: Registry, map: [List<u32>], number:
   require 0 <= number < input.pools.size, 0 <= entry < input.pools[number].size()
   claim is_used(tables_of(merged), number, translation.new_index(map, number, entry))
 
-  prove is_used(tables_of(input), number, entry)
   prove every user in 0..input.pools.size + 1 {
     if refers_to(tables_of(input)[user], number, entry) {
       refers_to(tables_of(merged)[user], number, translation.new_index(map, number, entry))
     }
   } by {
-    prove is_linked_at(tables_of(input), user) and is_linked_at(tables_of(merged), user)
-    if user < input.pools.size {
-      prove is_mapped(input, user, merged.pools[user], map)
-      prove every row in 0..input.pools[user].size() {
-        map[user][row] < merged.pools[user].size()
-          and merged.pools[user].row(map[user][row]) == translated(input.pools[user], row, map)
-      }
-
-      prove is_within(input.pools[user], merged.pools[user], map)
-    }
+    if user < input.pools.size { prove is_within(input.pools[user], merged.pools[user], map) }
 
     translation.translating_keeps_use(
       tables_of(input)[user],
@@ -327,23 +251,13 @@ proof fn ends_tidy(inputs: [Registry], merged: Registry, maps: [List<List<u32>>]
   claim is_tidy(merged) and are_alike(tables_of(merged), tables_of(inputs[0]))
 
   prove every number, pool in merged.pools {
-    every i, input in inputs { is_mapped(input, number, pool, maps[i]) }
-  } by {
-    unfold is_merged(inputs, number, pool, maps)
-  }
-
-  prove every number, pool in merged.pools { is_mapped(inputs[0], number, pool, maps[0]) }
-  prove every number, pool in merged.pools {
     every place in 0..pool.size() { is_used(tables_of(merged), number, place) }
   } by {
-    unfold is_merged(inputs, number, pool, maps)
-    prove comes_from_input(maps, number, place)
     prove every i in 0..maps.size {
       every entry in 0..maps[i][number].size {
         is_used(tables_of(merged), number, maps[i][number][entry])
       }
     } by {
-      prove is_mapped(inputs[i], number, pool, maps[i])
       stays_used(inputs[i], merged, maps[i], number, entry)
     }
   }

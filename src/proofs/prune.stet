@@ -49,30 +49,11 @@ proof fn all_rows_are_in_place(rows: [u32], size: Int) {
   }
 
   prove every at in 0..rows.size { rows[at] >= at }
-  prove every back in 0..rows.size { rows[rows.size - 1 - back] <= size - 1 - back }
-  prove every at in 0..rows.size { rows[at] <= size - rows.size + at } by {
-    back = rows.size - 1 - at
-    prove rows[rows.size - 1 - back] <= size - 1 - back
-  }
 }
 
 proof fn selection_stays_within(kept: Table, all: [Table], number: Int, rows: [u32]) {
   require is_linked_at(all, number), is_selection(kept, all[number], rows)
   claim stays_within(kept, all)
-
-  prove every i, column in kept.columns {
-    every at, index in column.indexes { index == all[number].columns[i].indexes[rows[at]] }
-  } by {
-    prove kept.row(at).indexes[i] == all[number].row(rows[at]).indexes[i]
-  }
-}
-
-proof fn lists_used_ignores_earlier(a: [Table], b: [Table], pool: Int, rows: [u32]) {
-  require 0 <= pool,
-    a.size == b.size,
-    every later in pool + 1..a.size { identical(a[later], b[later]) }
-  require lists_used(a, pool, rows)
-  claim lists_used(b, pool, rows)
 }
 
 proof fn used_is_covered(all: [Table], maps: [List<u32>], number: Int) {
@@ -81,20 +62,12 @@ proof fn used_is_covered(all: [Table], maps: [List<u32>], number: Int) {
     every column in all[number].columns { column.pool < number }
   require every pool, rows in maps { lists_used(all, pool, rows) }
   claim is_covered(all[number], maps)
-
-  prove every column in all[number].columns {
-    every index in column.indexes {
-      refers_to(all[number], column.pool, index) and is_used(all, column.pool, index)
-    }
-  }
 }
 
 proof fn renumbered_translates_back(now: Table, was: Table, maps: [List<u32>]) {
   require is_renumbered(now, was, maps), is_rectangular(was)
   claim is_rectangular(now) and now.size() == was.size()
   claim every row in 0..now.size() { translated(now, row, maps) == was.row(row) }
-
-  prove every row in 0..now.size() { translated(now, row, maps).indexes == was.row(row).indexes }
 }
 
 proof fn renumbered_still_refers(now: Table, was: Table, maps: [List<u32>], pool: Int, entry: Int) {
@@ -103,12 +76,6 @@ proof fn renumbered_still_refers(now: Table, was: Table, maps: [List<u32>], pool
     ascends(maps[pool]),
     0 <= entry < maps[pool].size
   claim if refers_to(was, pool, maps[pool][entry]) { refers_to(now, pool, entry) }
-
-  prove every i, column in was.columns {
-    every at, index in column.indexes {
-      if column.pool == pool and index == maps[pool][entry] { now.columns[i].indexes[at] == entry }
-    }
-  }
 }
 
 // `selected` has the rows of `all` that `maps` lists, and `pruned` is that with new indexes.
@@ -130,21 +97,13 @@ proof fn pruning_is_right(all: [Table], selected: [Table], pruned: [Table], maps
     value_of(pruned, maps.size, row) == value_of(all, maps.size, row)
   }
 
-  prove is_linked_at(all, maps.size)
-
-  renumbered_translates_back(pruned[maps.size], selected[maps.size], maps)
-  prove are_alike(pruned, all)
   prove every pool in 0..maps.size { lands_in(pruned[pool], all[pool], maps[pool], maps) } by {
     renumbered_translates_back(pruned[pool], selected[pool], maps)
   }
 
-  prove every number in 0..all.size { is_linked_at(pruned, number) } by {
-    prove is_linked_at(all, number)
-    renumbered_translates_back(pruned[number], selected[number], maps)
-  }
+  prove every number in 0..all.size { is_linked_at(pruned, number) }
 
   prove every pool in 0..maps.size { rises(pruned[pool]) } by {
-    prove is_linked_at(pruned, pool)
     prove every later in 0..pruned[pool].size() {
       every earlier in 0..later {
         tables.precedes(pruned[pool].row(earlier), pruned[pool].row(later))
@@ -157,7 +116,6 @@ proof fn pruning_is_right(all: [Table], selected: [Table], pruned: [Table], maps
   prove every pool in 0..maps.size {
     every entry in 0..pruned[pool].size() { is_used(pruned, pool, entry) }
   } by {
-    prove is_used(selected, pool, maps[pool][entry])
     prove every user in 0..all.size {
       if refers_to(selected[user], pool, maps[pool][entry]) { refers_to(pruned[user], pool, entry) }
     } by {
@@ -182,17 +140,6 @@ proof fn selecting_keeps_values(registry: Registry, records: Table, rows: [u32])
   }
 
   last = registry.pools.size
-  prove is_linked_at(tables_of(registry), last)
-  selection_stays_within(records, tables_of(registry), last, rows)
-  prove every number in 0..all.size { is_linked_at(all, number) } by {
-    prove is_linked_at(tables_of(registry), number)
-  }
-
-  prove every table in 0..all.size {
-    every column in all[table].columns { column.pool < table }
-  } by {
-    prove is_linked_at(all, table)
-  }
 
   prove every at, row in rows {
     value_of(all, last, at) == value_of(tables_of(registry), last, row)

@@ -28,7 +28,5 @@ proof fn next_bit(word: u64, count: Int, last: Int, bit: Int) {
     bits_below(with_bit(word, bit), lower) == bits_below(word, lower)
   } by {
     prove with_bit(word, bit) & ((u64(1) << lower) - 1) == word & ((u64(1) << lower) - 1) by bits
-    unfold bits_below(with_bit(word, bit), lower)
-    unfold bits_below(word, lower)
   }
 }

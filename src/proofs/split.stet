@@ -30,11 +30,6 @@ proof fn each_record_is_in_one_file(registry: Registry, rows: [List<u32>], files
   }
 
   prove is_permutation(listed, in_order)
-  permutation_map(
-    listed,
-    in_order,
-    row => meaning.value_of(tables_of(registry), registry.pools.size, row),
-  )
   flat_map_same(files, records_of, rows, each => records_at(registry, each))
   values_are_joined(registry, rows)
   prove records_at(registry, in_order) == records_of(registry)

@@ -53,8 +53,6 @@ proof fn heads_are_ordered(sources: [Table], heads: [Head]) {
 
   claim every a in heads {
     every b in heads { comes_first(a, b) returns _ }
-  } by {
-    prove a.table.columns.size == b.table.columns.size
   }
 
   claim is_strict_weak_order(heads, comes_first)
@@ -77,9 +75,7 @@ proof fn rows_are_ordered(a: Row, b: Row, c: Row) {
   require a.indexes.size == b.indexes.size
   claim is_weakly_ordered(a, b, c)
 
-  tables.precedes_is_strict(a, b)
   tables.precedes_is_total(a, b)
-  tables.precedes_is_transitive(b, a, c)
 }
 
 proof fn first_is_least(sources: [Table], heads: [Head]) {
@@ -87,7 +83,6 @@ proof fn first_is_least(sources: [Table], heads: [Head]) {
   claim none_precedes(heads, row_of(heads[0]))
 
   heads_are_ordered(sources, heads)
-  heap_root_is_minimum(heads, (a, b) => precedes(row_of(a), row_of(b)))
 }
 
 proof fn next_after_advancing(
@@ -100,11 +95,6 @@ proof fn next_after_advancing(
   require are_next(sources, had, was), has_advanced(sources, had, heads), now.size == was.size
   require every i in 0..now.size { now[i].size == was[i].size + Int(i == had[0].source) }
   claim are_next(sources, heads, now)
-
-  prove had == [had[0]] + had[1..]
-  prove count_from(had, had[0].source) == 1 + count_from(had[1..], had[0].source)
-  prove count_from(had[1..], had[0].source) == 0
-  prove every head in had[1..] { head.source != had[0].source }
 }
 
 proof fn origins_are_kept(was: [List<u32>], now: [List<u32>], source: Int, place: Int) {
@@ -116,10 +106,5 @@ proof fn origins_are_kept(was: [List<u32>], now: [List<u32>], source: Int, place
   claim has_origin(now, place)
   claim every other in 0..place + 1 {
     if has_origin(was, other) { has_origin(now, other) }
-  }
-
-  prove now[source][was[source].size] == place
-  prove every i, places in was {
-    every row, each in places { now[i][row] == each }
   }
 }
