@@ -107,6 +107,15 @@ pub spec fn file_bytes(registry: Registry) -> [u8] {
   checked + [u8.wrap(sum), u8.wrap(sum >> 8), u8.wrap(sum >> 16), u8.wrap(sum >> 24)]
 }
 
+// Whether a file starts as the format says, and ends with the right checksum.
+spec fn has_frame(file: [u8]) -> Bool {
+  if file.size < 9 { return false }
+  sum = crc.crc32_of(0, file[..file.size - 4])
+  file[..5] == "POOL\x01".bytes
+    and file[file.size - 4..]
+      == [u8.wrap(sum), u8.wrap(sum >> 8), u8.wrap(sum >> 16), u8.wrap(sum >> 24)]
+}
+
 spec fn body_bytes(registry: Registry) -> [u8] {
   [byte(registry.pools.size)] + registry.pools.flat_map(table_bytes) + table_bytes(registry.records)
 }
@@ -232,7 +241,7 @@ spec fn are_sound(pools: [Table]) -> Bool {
 
 pub fn decode(file: [u8]) -> Registry fails Damaged {
   claim never panics
-  claim if succeeds { is_valid(result) }
+  claim if succeeds { has_frame(file) and is_valid(result) }
 
   // Every good file is accepted, and gives the registry that it holds.
   claim every held: Registry {
@@ -245,7 +254,8 @@ pub fn decode(file: [u8]) -> Registry fails Damaged {
 
 fn checked_body(file: [u8]) -> [u8] fails Damaged {
   claim never panics
-  claim if has_frame(file) { succeeds and result == file[5..file.size - 4] }
+  claim succeeds == has_frame(file)
+  claim if succeeds { result == file[5..file.size - 4] }
 
   if not file.starts_with(magic) { fail :not_a_pool_file }
   if file.get(magic.size) is some(found) and found != version { fail :unknown_version }

@@ -1,14 +1,6 @@
 // What's left to read at each stage of a good file.
 part of format
 
-spec fn has_frame(file: [u8]) -> Bool {
-  if file.size < 9 { return false }
-  sum = crc.crc32_of(0, file[..file.size - 4])
-  file[..5] == "POOL\x01".bytes
-    and file[file.size - 4..]
-      == [u8.wrap(sum), u8.wrap(sum >> 8), u8.wrap(sum >> 16), u8.wrap(sum >> 24)]
-}
-
 spec fn column_fits(column: Column, rows: Int, pools: [Table]) -> Bool {
   column.indexes.size == rows
     and column.pool < pools.size
