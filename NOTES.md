@@ -31,4 +31,5 @@
   message counts from 1, through all the inputs.
 - The format allows 255 pools, and 255 references in a row. One run takes up to 4,294,967,295 records
   and entries in all.
+- A part's number has at least four digits, and the umask decides who may read the part.
 - A run that's killed may leave a folder .partial-tree-of-FOLDER, which the next run to FOLDER removes.

@@ -31,24 +31,44 @@ longest being when references were random.
 
 ## How sure it is
 
-**Proved**
-- No bytes can make the reader of pooled files panic. In a file that it accepts, each pool is sorted,
-  has no duplicate and has at most 65,536 entries, and every reference names an entry that exists.
-  That it accepts every good file is only tested.
-- When the records are divided, each is assigned to exactly one file. They aren't divided if each
-  merged pool is within the limit. That the merged pools hold nothing needless is only tested.
-- Nothing is saved unless those same bytes have passed the audit below.
+**Proved.** Whenever `merge` saves its output, this is true of the bytes that it saves, for the files
+and the `--max-entries` on its command line:
+- Every record is in exactly one file, and resolves there to the same value as before.
+- Each pool is sorted, and has no duplicate or unused entry. Each file has the inputs' layout.
+- If the records could fit in one file in any way at all, there's one file, with them in order.
 
-**Checked on every run, before anything is saved.** The audit reads each output back from its bytes.
-Its pools have to be sorted, be within the limit, and have no duplicate or unused entry. The outputs
-together have to have as many records as the inputs, and the same sum of 64-bit hashes of their
-resolved values. That guards against a bug, and not against an input made to collide. If the audit
-fails, the program panics and writes nothing.
+The claim is at the top of src/main.stet, its rules are in src/output.stet, and src/meaning.stet
+says what a record resolves to. These are proved too:
+- The reader of pooled files never panics. It accepts a file only if the checksum is right, each pool
+  is sorted, has no duplicate and has at most 65,536 entries, and every reference names an entry.
+- The writer follows the format, and the reader gives back just what any good file holds.
+- Only `save` writes files, it's given the folder that `--out` names, and the bytes that it's given
+  have passed the audit below.
+
+The proofs stop there. They don't say that a run gets as far as saving, rather than panicking,
+looping or running out of memory, or what `save` does on the disk. For `pack`, they begin after the
+listing has been read and pooled. They assume the claims of Stet's own libraries.
+
+**Checked on every run, before anything is saved.** If one of these checks fails, the program panics
+and writes nothing. It's proved that they can't be skipped, and only tested that they pass.
+- No pool of an output is over the limit. The code that divides the records is a heuristic, and
+  nothing is proved about how full it makes a file.
+- A record is refused as too large only if no file could hold it.
+- What `pack` builds has sorted pools with no duplicate, and references that all name an entry.
+- The audit reads each output back from its bytes. It's proved to pass them only if their pools are
+  sorted, are within the limit and have no duplicate or unused entry, and if their records have the
+  same count and the same sum of 64-bit hashes as the input's. For `pack`, it takes those from the
+  listing's own text. That a changed record changes the hash is only tested. This guards against a
+  bug, and not against an input made to collide.
 
 **Only tested**
-- Merging, renumbering and the audit itself. Generated layouts and records are compared with a plain
+- That good inputs are merged or packed. Generated layouts and records are compared with a plain
   model, and test/large.py checks full-size pools with a reader and a writer of its own.
 - Records that are linked by entries of an overflowing pool stay in one file, if they fit in one. A
-  larger group is cut by a heuristic, so the number of files isn't always the least possible.
-- A flipped bit or a truncated file is refused, and `pack` undoes `show`.
-- After a kill, a power cut or a disk failure, the output is whole or missing.
+  larger group is cut by a heuristic, so the number of files isn't always the least possible. After
+  a split, no file is empty, and each has its records in the inputs' order.
+- A flipped bit or a truncated file is refused.
+- What `show` prints, and that `pack` undoes it.
+- Each part is saved under its own name, and no existing file is changed. After a kill, a power cut
+  or a disk failure, the output is whole or missing.
+- The refusal of more than 4,294,967,295 records and entries, which is tried with a lower limit.
