@@ -40,6 +40,11 @@ test "a pool that's exactly full isn't split" {
   expect rows_of_files(registry, 2) == [[0, 1, 3], [2]]
 }
 
+test "records on one street stay together when it's another pool that overflows" {
+  records = model.values(["1,Elm,Bath,a", "2,Oak,York,b", "3,Elm,Bath,c", "4,Oak,York,d"])
+  expect rows_of_files(model.registry_of(model.parcels, records), 2) == [[0, 2], [1, 3]]
+}
+
 // Whether two records need the same entry of a pool that's too large for one file.
 fn are_linked(a: [List<model.Value>], b: [List<model.Value>], overflowing: [Int]) -> Bool {
   overflowing.any(pool => a[pool].any(entry => b[pool].has(entry)))

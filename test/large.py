@@ -134,6 +134,23 @@ def test_shuffled_regions():
     assert len(sizes) == 3 and stored < 1.05 * distinct, (sizes, distinct)
 
 
+def test_districts():
+    # Only the descriptions overflow. Each district is a town of 500 streets, and the owners link
+    # them all. Two districts fit in a file, so no town or street has to be stored twice.
+    rng = random.Random(2)
+    descriptions = rng.sample(range(180_000), 180_000)
+    records = [parcel(n, n % 6 * 500 + rng.randrange(500), descriptions[n]) for n in range(180_000)]
+    sizes = merge("districts", [records[i::6] for i in range(6)])
+    assert sizes == [[2, 1000, 7, 60_000]] * 3, sizes
+
+    # Now a tenth of the parcels are just houses, which links every street too. Those parcels stay
+    # together, so their file has every street. The others should need each street about once more.
+    records = [parcel(n, n % 3000, 0 if rng.random() < 0.1 else descriptions[n]) for n in range(180_000)]
+    sizes = merge("houses", [records[i::6] for i in range(6)])
+    assert len(sizes) == 3 and sum(pools[1] for pools in sizes) < 2 * 3000, sizes
+
+
 if __name__ == "__main__":
     test_the_limit()
     test_shuffled_regions()
+    test_districts()
