@@ -27,7 +27,7 @@ pub fn values_of(registry: Registry, table: Table) -> List<Value> {
 
 pub fn records_of(registry: Registry) -> List<Value> { values_of(registry, registry.records) }
 
-fn width(shape: Shape, table: Int) -> Int { 1 + shape[table].sum(pool => width(shape, pool)) }
+pub fn width(shape: Shape, table: Int) -> Int { 1 + shape[table].sum(pool => width(shape, pool)) }
 
 // Divides a value into those of its references.
 fn references(shape: Shape, table: Int, value: Value) -> List<Value> {

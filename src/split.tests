@@ -45,21 +45,46 @@ test "records on one street stay together when it's another pool that overflows"
   expect rows_of_files(model.registry_of(model.parcels, records), 2) == [[0, 2], [1, 3]]
 }
 
-// Whether two records need the same entry of a pool that's too large for one file.
-fn are_linked(a: [List<model.Value>], b: [List<model.Value>], overflowing: [Int]) -> Bool {
-  overflowing.any(pool => a[pool].any(entry => b[pool].has(entry)))
+// Returns the rows of each group of records that are linked by entries of these pools.
+fn linked_groups(shape: model.Shape, records: [model.Value], pools: [Int]) -> List<List<u32>> {
+  needs = records.map(record => model.needed(shape, [record]))
+  var groups = List<List<u32>>()
+  for row in 0..records.size {
+    if groups.any(group => group.has(u32(row))) { continue }
+    var group: List<u32> = [u32(row)], at = 0
+    while at < group.size {
+      for other in 0..records.size {
+        if pools.any(pool => needs[group[at]][pool].any(entry => needs[other][pool].has(entry))) {
+          group.push_unique(u32(other))
+        }
+      }
+
+      at += 1
+    }
+
+    groups.push(group)
+  }
+
+  groups
 }
 
 test "records that are linked by shared entries stay together if they fit" (seed: u32) {
   var rng = random.new(seed)
   shape = model.random_shape(edit rng)
 
-  // Records are made in districts, whose texts mostly differ, and are then shuffled.
+  // Records are made in districts, whose texts mostly differ, and are then shuffled. A field's mark
+  // may come last, so that a district's entries aren't next to each other in their pool, or be
+  // missing, so that other districts share them.
+  marks = List.filled_by(model.width(shape, shape.size - 1), _ => rng.below(4))
   var records = List<model.Value>()
   for _ in 0..6 {
     district = rng.below(10)
     for record in model.random_records(edit rng, shape, 4) {
-      records.push(record.map(text => "{district}{text}"))
+      records.push(List.filled_by(record.size, field => match marks[field] {
+        0 => record[field]
+        1 => "{record[field]}{district}"
+        else => "{district}{record[field]}"
+      }))
     }
   }
 
@@ -67,30 +92,18 @@ test "records that are linked by shared entries stay together if they fit" (seed
   limit = 2 + rng.below(8)
   if records.any(record => not fits(shape, [record], limit)) { return }
 
-  pools = model.needed(shape, records)
-  overflowing = List.filled_by(pools.size, pool => pool).filter(pool => pools[pool].size > limit)
-  needs = records.map(record => model.needed(shape, [record]))
-  for rows in rows_of_files(model.registry_of(shape, records), limit) {
-    expect fits(shape, rows.map(row => records[row]), limit)
-    var checked = List<u32>()
-    for row in rows {
-      if checked.has(row) { continue }
-      var group: List<u32> = [row], at = 0
-      while at < group.size {
-        for other in 0..records.size {
-          if are_linked(needs[group[at]], needs[other], overflowing) {
-            group.push_unique(u32(other))
-          }
-        }
+  files = rows_of_files(model.registry_of(shape, records), limit)
+  for rows in files { expect fits(shape, rows.map(row => records[row]), limit) }
 
-        at += 1
+  // First every pool counts. A small one may link too many records, so then only the larger ones
+  // do.
+  sizes = model.needed(shape, records).map(pool => pool.size)
+  for least in Set.of(sizes) {
+    pools = List.filled_by(sizes.size, pool => pool).filter(pool => sizes[pool] >= least)
+    for group in linked_groups(shape, records, pools) {
+      if fits(shape, group.map(row => records[row]), limit) {
+        expect files.any(rows => group.all(row => rows.has(row)))
       }
-
-      if fits(shape, group.map(member => records[member]), limit) {
-        expect group.all(member => rows.has(member))
-      }
-
-      checked.extend(group)
     }
   }
 }
