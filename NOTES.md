@@ -6,7 +6,8 @@
 - **Are two equal records duplicates?** We say no: only pool entries are deduplicated, and a record
   that comes in twice goes out twice. So naming a file twice doubles its records.
 - **Which matters more, the fewest files or keeping related records together?** We keep them
-  together, even where cutting through a group would save a file.
+  together, even where cutting through a group would save a file. So towns that each fill just over
+  half a file get a file each. On 200 towns of mixed sizes it took 170 files, where 155 would do.
 
 ## Rules that must always hold
 1. No record is lost or doubled: each one is in exactly one output file.
@@ -25,7 +26,9 @@
 - An input may have unused entries, which are dropped and never cause a split. One whose pool is out
   of order or has a duplicate is refused as damaged.
 - Within an output, records keep the order of the inputs. The same inputs give the same bytes.
-- Sharing an entry keeps records together only if its pool overflows, or refers to one that does.
+- Records that are linked by shared entries stay in one file if they fit in one. Where they don't,
+  links through the smallest pool give way first, so a street is kept whole before an owner category.
+- Records that overflowing pools alone link into more than a file are divided by those pools alone.
 - Inputs with no records give one file, with empty pools.
 - A record that alone needs more entries than `--max-entries` allows is refused. Its number in the
   message counts from 1, through all the inputs.

@@ -64,9 +64,10 @@ and writes nothing. It's proved that they can't be skipped, and only tested that
 **Only tested**
 - That good inputs are merged or packed. Generated layouts and records are compared with a plain
   model, and test/large.py checks full-size pools with a reader and a writer of its own.
-- Records that are linked by entries of an overflowing pool stay in one file, if they fit in one. A
-  larger group is cut by a heuristic, so the number of files isn't always the least possible. After
-  a split, no file is empty, and each has its records in the inputs' order.
+- Records that are linked by shared entries stay in one file, if they fit in one. So do those that
+  are linked by the larger pools alone. A larger group is cut by a heuristic, and the number of files
+  isn't always the least possible. After a split, no file is empty, and each has its records in the
+  inputs' order.
 - A flipped bit or a truncated file is refused.
 - What `show` prints, and that `pack` undoes it.
 - Each part is saved under its own name, and no existing file is changed. After a kill, a power cut

@@ -1,7 +1,7 @@
-// Who needs which entry, as far as it matters for a split.
+// Who needs which entry, as far as it matters for what fits in a file.
 //
-// A pool that fits in a file whole can't make a file overflow, so sharing its entries is no reason
-// to keep records together. The graph leaves such a pool out, unless it refers to one that's kept.
+// A pool that fits in a file whole can't make a file overflow, so its entries needn't be counted.
+// The graph leaves such a pool out, unless it refers to one that's kept.
 import ./tables { Registry, Table }
 
 // The entries of the pools that are kept come first, in dependency order, and then the records.

@@ -1,7 +1,9 @@
 // Finds the groups of records that are linked by shared entries, directly or through other records.
 //
-// No two groups have an entry in common, so a file's load is the sum of its groups' loads.
+// No two groups have an entry of the graph in common, so a file's load is the sum of its groups'
+// loads.
 import ./graph { Graph, Node }
+import ./tables { Registry, Table }
 
 pub type Groups {
   pub readonly count: Size,
@@ -15,19 +17,11 @@ pub fn Groups.load_of(self, group: Int) -> [u32] { @loads.chunk(group, @pool_cou
 
 // The graph has to have at least one pool, and no unused entry, so that every record needs one.
 pub fn Groups.new(graph: Graph) -> Groups {
-  var parents = link_entries(graph), count: Size = 0, loads = List<u32>()
-
-  // An entry's parent comes before it, so one pass can replace each parent by the group's number.
-  for entry in 0..parents.size {
-    if parents[entry] == entry {
-      parents[entry] = u32(count)
-      count += 1
-      loads.grow_by(graph.pool_count(), 0)
-    } else {
-      parents[entry] = parents[parents[entry]]
-    }
-
-    loads[Int(parents[entry]) * graph.pool_count() + graph.pool_of[entry]] += 1
+  var parents = link_entries(graph)
+  count = number_trees(edit parents)
+  var loads = List.filled(count * graph.pool_count(), u32(0))
+  for entry, group in parents {
+    loads[Int(group) * graph.pool_count() + graph.pool_of[entry]] += 1
   }
 
   group_of = List.filled_by(graph.record_count(), record => {
@@ -35,6 +29,22 @@ pub fn Groups.new(graph: Graph) -> Groups {
   })
 
   Groups { count, group_of, pool_count: graph.pool_count(), loads }
+}
+
+// Replaces each parent by the number of its tree, and returns how many trees there are. One pass
+// does it, since a parent comes before its children.
+fn number_trees(edit parents: [u32]) -> Size {
+  var count: Size = 0
+  for at in 0..parents.size {
+    if parents[at] == at {
+      parents[at] = u32(count)
+      count += 1
+    } else {
+      parents[at] = parents[parents[at]]
+    }
+  }
+
+  count
 }
 
 // Returns a union-find forest, with a tree for each group. A root is its own parent.
@@ -54,12 +64,115 @@ fn link_entries(graph: Graph) -> List<Node> {
 }
 
 // Halves the path as it goes, which keeps later searches short.
-fn root_of(entry: Node, edit parents: [Node]) -> Node {
-  var at = entry
+fn root_of(start: u32, edit parents: [u32]) -> u32 {
+  var at = start
   while parents[at] != at {
     parents[at] = parents[parents[at]]
     at = parents[at]
   }
 
   at
+}
+
+// ## Joining groups
+
+// Joins groups that share entries which the graph left out, for as long as they fit in a file. So
+// the parcels of a street come together, and then the streets of a town.
+pub fn Groups.joined(take self, registry: Registry, limit: Int) -> Groups {
+  parents = List.filled_by(@count, group => u32(group))
+  var joiner = Joiner { limit, parents, pool_count: @pool_count, loads: take @loads }
+
+  // For each table that's been reached, and each of its rows, a group that needs the row.
+  var needed_by = List.filled(registry.pools.size, List<u32>())
+  needed_by.push(take @group_of)
+  for pool in largest_first(registry.pools) {
+    needed_by[pool] = joiner.join_by_entry(uses_of(pool, registry, needed_by))
+  }
+
+  joiner.into_groups(needed_by.remove(registry.pools.size))
+}
+
+// The fewer entries a pool has, the less it means to share one. A pool counts as no smaller than
+// those it refers to, so it comes before them.
+fn largest_first(pools: [Table]) -> List<Int> {
+  var sizes = List<Int>()
+  for pool in pools {
+    var size: Int = pool.size()
+    for column in pool.columns { size = max(size, sizes[column.pool]) }
+    sizes.push(size)
+  }
+
+  List.filled_by(pools.size, pool => pool).sorted_by(pool => (-sizes[pool], -pool))
+}
+
+data Use { entry: u32, group: u32 }
+
+// Returns every reference to one pool, in the order of its entries.
+fn uses_of(pool: Int, registry: Registry, needed_by: [List<u32>]) -> List<Use> {
+  var uses = List<Use>()
+  for number, table in registry.pools { add_uses(pool, table, needed_by[number], edit uses) }
+  add_uses(pool, registry.records, needed_by[registry.pools.size], edit uses)
+  uses.sort_by_int(use => Int(use.entry))
+  uses
+}
+
+fn add_uses(pool: Int, table: Table, needed_by: [u32], edit uses: List<Use>) {
+  for column in table.columns {
+    if column.pool != pool { continue }
+    for row, entry in column.indexes { uses.push(Use { entry, group: needed_by[row] }) }
+  }
+}
+
+// A union-find forest of groups. A root's row of `loads` is that of its whole tree.
+type Joiner { limit: Int, parents: List<u32>, pool_count: Size, loads: List<u32> }
+
+fn Joiner.load_of(self, root: u32) -> [u32] { @loads.chunk(root, @pool_count) }
+
+fn Joiner.largest_load_of(self, root: u32) -> u32 {
+  @load_of(root).max() else panic("a graph has a pool")
+}
+
+// Joins the groups that use each entry, and returns for each entry one of those groups.
+fn Joiner.join_by_entry(edit self, uses: [Use]) -> List<u32> {
+  var needed_by = List<u32>()
+  for use in uses {
+    if use.entry == needed_by.size {
+      needed_by.push(use.group)
+    } else {
+      needed_by[use.entry] = @join(needed_by[use.entry], use.group)
+    }
+  }
+
+  needed_by
+}
+
+// Returns the joined group, or if they don't fit in one file, the one that has more room.
+fn Joiner.join(edit self, one: u32, other: u32) -> u32 {
+  a = root_of(one, edit @parents)
+  b = root_of(other, edit @parents)
+  if a == b { return a }
+  for pool, count in @load_of(a) {
+    if Int(count) + @load_of(b)[pool] > @limit {
+      return if @largest_load_of(a) <= @largest_load_of(b) { a } else { b }
+    }
+  }
+
+  (root, child) = (min(a, b), max(a, b))
+  @parents[child] = root
+  for pool in 0..@pool_count {
+    @loads[Int(root) * @pool_count + pool] += @load_of(child)[pool]
+  }
+
+  root
+}
+
+fn Joiner.into_groups(take self, take group_of: List<u32>) -> Groups {
+  var loads = List<u32>()
+  for group, parent in @parents {
+    if parent == group { loads.extend(@load_of(parent)) }
+  }
+
+  count = number_trees(edit @parents)
+  for edit group in group_of { group = @parents[group] }
+  Groups { count, group_of, pool_count: @pool_count, loads }
 }

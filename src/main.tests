@@ -35,8 +35,8 @@ test "merge writes one file if everything fits" with scenarios {
 test "merge splits when a pool would overflow, and each file stands alone" with scenarios {
   with_tool(() => {
     expect run_command("merge north south -o out --max-entries 2") == CommandResult {}
-    expect read_file_bytes("out/part-0001.pool") == file_of([north[0], south[0]])
-    expect read_file_bytes("out/part-0002.pool") == file_of([north[1], south[1]])
+    expect read_file_bytes("out/part-0001.pool") == file_of([north[0], north[1], south[1]])
+    expect read_file_bytes("out/part-0002.pool") == file_of([south[0]])
     expect read_file_bytes("out/part-0003.pool") is none
   })
 }

@@ -108,9 +108,12 @@ def parcel(number, street, description):
 def test_the_limit():
     first = [parcel(n, 0, n) for n in range(LIMIT)]
     assert merge("full", [first, first[-9:]]) == [[1, 1, 7, LIMIT]]
-    assert merge("over", [first, [parcel(0, 0, LIMIT)]]) == [[1, 1, 7, LIMIT], [1, 1, 1, 1]]
     assert pack("packed-full", first + first[-9:]) == [[1, 1, 7, LIMIT]]
-    assert pack("packed-over", first + [parcel(0, 0, LIMIT)]) == [[1, 1, 7, LIMIT], [1, 1, 1, 1]]
+
+    # With one description more, one owner's parcels go in a second file.
+    split = [[1, 1, 6, LIMIT + 1 - 9362], [1, 1, 1, 9362]]
+    assert merge("over", [first, [parcel(0, 0, LIMIT)]]) == split
+    assert pack("packed-over", first + [parcel(0, 0, LIMIT)]) == split
 
 
 def test_shuffled_regions():
@@ -136,12 +139,17 @@ def test_shuffled_regions():
 
 def test_districts():
     # Only the descriptions overflow. Each district is a town of 500 streets, and the owners link
-    # them all. Two districts fit in a file, so no town or street has to be stored twice.
+    # them all. No street has to be stored twice.
     rng = random.Random(2)
     descriptions = rng.sample(range(180_000), 180_000)
     records = [parcel(n, n % 6 * 500 + rng.randrange(500), descriptions[n]) for n in range(180_000)]
     sizes = merge("districts", [records[i::6] for i in range(6)])
-    assert sizes == [[2, 1000, 7, 60_000]] * 3, sizes
+    assert len(sizes) == 3 and sum(pools[1] for pools in sizes) == 3000, sizes
+
+    # With more towns than owners, sharing a town counts for more, so each district stays whole.
+    records = [parcel(n, n % 12 * 500 + rng.randrange(500), descriptions[n]) for n in range(180_000)]
+    sizes = merge("towns", [records[i::12] for i in range(12)])
+    assert sizes == [[4, 2000, 7, 60_000]] * 3, sizes
 
     # Now a tenth of the parcels are just houses, which links every street too. Those parcels stay
     # together, so their file has every street. The others should need each street about once more.
