@@ -3,6 +3,7 @@
 
 It's compared with packing the same records into one file, so the machine's speed doesn't matter.
 """
+import math
 import os
 import random
 import resource
@@ -39,5 +40,18 @@ def test_wide_records():
     check_split(random.Random(1), [(4000, 0), (2000, 255)], limit=1000)
 
 
+def test_any_layout():
+    rng = random.Random(2)
+    for depth in [1, 2, 3] * 3:
+        # A record needs up to `needs` entries of the first pool, and the listing has that many
+        # fields for it. A file has room for a few records, and the pools for a few files.
+        widths = [rng.randint(2, round(min(255, 2000 ** (1 / depth)))) for _ in range(depth)]
+        needs = math.prod(widths)
+        limit = needs * rng.randint(1, 8)
+        sizes = [limit * rng.randint(2, 8) for _ in widths] + [min(500_000 // needs, 10_000)]
+        check_split(rng, list(zip((min(size, 65536) for size in sizes), [0, *widths])), limit)
+
+
 if __name__ == "__main__":
     test_wide_records()
+    test_any_layout()
