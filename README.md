@@ -68,6 +68,7 @@ and writes nothing. It's proved that they can't be skipped, and only tested that
   are linked by the larger pools alone. A larger group is cut by a heuristic, and the number of files
   isn't always the least possible. After a split, no file is empty, and each has its records in the
   inputs' order.
+- Wide or deep records don't make a split slow. It's timed against packing the same records whole.
 - A flipped bit or a truncated file is refused.
 - What `show` prints, and that `pack` undoes it.
 - Each part is saved under its own name, and no existing file is changed. After a kill, a power cut

@@ -11,6 +11,11 @@ import ./graph { Graph, Node }
 // entry that most records use would have them all tried for every file.
 const max_misses = 256
 
+// A record may need thousands of entries, so even a few misses can be slow. Each step that places a
+// record pays for this many steps of trying others, and while those are used up nothing is
+// followed.
+const steps_earned = 32
+
 // Users are scattered in memory, so each is fetched this many visits early.
 const look_ahead = 8
 
@@ -40,6 +45,7 @@ type Cutter {
   users: List<Node>,
   file_of: List<FileNumber>,
   file: FileNumber = 1,
+  steps_left: Int = 0,
   load: Load,
   frontier: List<Deque<Node>>,     // The file's entries, by the bit width of their `waiting`.
   held: List<Node> = [],           // The file's entries, in the order they were added.
@@ -139,7 +145,7 @@ fn Cutter.follow(edit self, entry: Node, edit misses: Int) {
   for at in first..min(first + look_ahead, end) { @prefetch(@users[at]) }
   for at in first..end {
     if at + look_ahead < end { @prefetch(@users[at + look_ahead]) }
-    if misses >= max_misses or @entries[entry].waiting == 0 { return }
+    if misses >= max_misses or @steps_left < 0 or @entries[entry].waiting == 0 { return }
     if @visit(@users[at], edit misses) {
       // No later file has to step over a finished user.
       @users[at] = @users[@entries[entry].first_user]
@@ -173,21 +179,23 @@ fn Cutter.visit(edit self, user: Node, edit misses: Int) -> Bool {
 fn Cutter.place(edit self, record: Int) -> Bool {
   node = @graph.entry_count() + record
   held_before = @held.size
+  steps_before = @steps_left
   if not @hold_needs(node) {
     @release_from(held_before)
     return false
   }
 
+  @steps_left = steps_before + steps_earned * (steps_before - @steps_left)
   @file_of[record] = @file
   @finish(node)
   for i in held_before..@held.size { @add_to_frontier(@held[i]) }
   true
 }
 
-// Adds all that a node needs to the file. Returns false if a pool fills
-// up.
+// Adds all that a node needs to the file. Returns false if a pool fills up.
 fn Cutter.hold_needs(edit self, node: Int) -> Bool {
   for need in @graph.needs_of(node) {
+    @steps_left -= 1
     if @is_held.has(need) { continue }
     edit count = @load[@graph.pool_of[need]]
     if count == @limit { return false }
