@@ -70,3 +70,12 @@ test "each file's load is just what its records need" (seed: u32) {
     expect load == model.needed(shape, held).map(pool => Int(pool.size))
   }
 }
+
+// 16,843,010 records with 255 references each are enough, but that would take over 50 GB. So this
+// adds to the count by hand.
+test "an entry may have more users than four bytes can count" {
+  graph = Graph.new(model.registry_of([[], [0]], model.values(["1,a", "2,b", "3,a"])), 1)
+  var cutter = Cutter.new(graph, 1)
+  cutter.entries[0].waiting += u32.max_value()
+  expect cutter.place(0) and cutter.next_in_frontier() == 0
+}
