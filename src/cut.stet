@@ -34,7 +34,7 @@ pub data RecordTooLarge { record: Size }
 type Entry {
   first_user: Size = 0,  // Its unfinished users are among `users[first_user..end_of_users]`.
   end_of_users: Size = 0,
-  waiting: u32 = 0,  // How many they are. A record is finished when it's placed, an entry at 0.
+  waiting: Size = 0,  // How many they are. A record is finished when it's placed, an entry at 0.
   followed_by: FileNumber = nowhere,
 }
 
@@ -99,7 +99,7 @@ fn Cutter.new(graph: Graph, limit: Int) -> Cutter {
     users,
     file_of: List.filled(graph.record_count(), nowhere),
     load: List.filled(graph.pool_count(), 0),
-    frontier: List.filled(33, Deque<Node>()),
+    frontier: List.filled(Size.largest().bit_width() + 1, Deque<Node>()),
   }
 }
 
