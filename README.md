@@ -44,10 +44,12 @@ says what a record resolves to. These are proved too:
 - The writer follows the format, and the reader gives back just what any good file holds.
 - Only `save` writes files, it's given the folder that `--out` names, and the bytes that it's given
   have passed the audit below.
+- `merge` and `pack` exit with 0 only if the library's save of that folder succeeded. It's asked to
+  sync the folder, and never to replace one that has files in it.
 
 The proofs stop there. They don't say that a run gets as far as saving, rather than panicking,
-looping or running out of memory, or what `save` does on the disk. For `pack`, they begin after the
-listing has been read and pooled. They assume the claims of Stet's own libraries.
+looping or running out of memory, or that `save` puts each part in the folder. For `pack`, they begin
+after the listing has been read and pooled. They assume the claims of Stet's own libraries.
 
 **Checked on every run, before anything is saved.** If one of these checks fails, the program panics
 and writes nothing. It's proved that they can't be skipped, and only tested that they pass.

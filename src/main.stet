@@ -136,6 +136,11 @@ fn show(inputs: [Registry]) {
 
 // The folder appears whole or not at all, so nobody can take some of the parts for all of them.
 fn save(parts: [List<u8>], folder: Path) {
+  // It's synced, nothing is replaced, and no failure is hidden.
+  claim if succeeds { file_trees.save_tree_with(folder, _, _) returned _ }
+  claim before file_trees.save_tree_with(_, given, _) { given.durable and not given.replace_target }
+  claim never uses files except [file_trees.save_tree_with, file_trees.TreeWriter.add_file]
+
   options = system.TreeOptions {
     max_total_bytes: Size.largest(),
     max_entries: Size.largest(),
@@ -193,6 +198,11 @@ fn run(command: Command) {
 }
 
 fn main() -> u8 {
+  // If `merge` or `pack` reports success, its output was saved.
+  claim result != 0
+    or save returned _
+    or not any cli.read<Options>(_, _, _, _, _) returned options { options.command is not :show(_) }
+
   options = cli.read<Options>("poolmerge") catch e { return cli.report(e) }
   run(options.command) catch e {
     return io.report(e.trouble.exit_code, "poolmerge: {system.unquoted_line(e.message)}")
