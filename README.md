@@ -66,10 +66,10 @@ and writes nothing. It's proved that they can't be skipped, and only tested that
 **Only tested**
 - That good inputs are merged or packed. Generated layouts and records are compared with a plain
   model, and test/large.py checks full-size pools with a reader and a writer of its own.
-- Records that are linked by shared entries stay in one file, if they fit in one. So do those that
-  are linked by the larger pools alone. A larger group is cut by a heuristic, and the number of files
-  isn't always the least possible. After a split, no file is empty, and each has its records in the
-  inputs' order.
+- Records that are linked by shared entries stay in one file, if they fit in one. That holds too with
+  the smallest pools set aside, until only those that overflow are left. A group that's still too
+  large is cut by a heuristic, and the number of files isn't always the least possible. After a
+  split, no file is empty, and each has its records in the inputs' order.
 - Wide or deep records don't make a split slow. It's timed against packing the same records whole.
 - A flipped bit or a truncated file is refused.
 - What `show` prints, and that `pack` undoes it.

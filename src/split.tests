@@ -96,9 +96,9 @@ test "records that are linked by shared entries stay together if they fit" (seed
   for rows in files { expect fits(shape, rows.map(row => records[row]), limit) }
 
   // First every pool counts. A small one may link too many records, so then only the larger ones
-  // do.
+  // do, and last just those that overflow.
   sizes = model.needed(shape, records).map(pool => pool.size)
-  for least in Set.of(sizes) {
+  for least in Set.of(sizes.map(size => min(size, limit + 1))) {
     pools = List.filled_by(sizes.size, pool => pool).filter(pool => sizes[pool] >= least)
     for group in linked_groups(shape, records, pools) {
       if fits(shape, group.map(row => records[row]), limit) {
