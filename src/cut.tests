@@ -79,3 +79,9 @@ test "an entry may have more users than four bytes can count" {
   cutter.entries[0].waiting += u32.max_value()
   expect cutter.place(0) and cutter.next_in_frontier() == 0
 }
+
+test "one file's misses don't stop the next from following its entries" {
+  // Each of 20 streets has each of 20 descriptions, and a file has room for a square of 4 by 4.
+  records = List.filled_by(400, i => model.values(["{i},{i / 20},{i % 20}"])[0])
+  expect cut_all(two_pools, records, 4).loads.size == 25
+}

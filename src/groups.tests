@@ -7,3 +7,16 @@ test "records are linked through other records, and through other pools" {
   expect groups.count == 2 and groups.group_of == [0, 0, 1, 0]
   expect groups.load_of(0) == [2, 3, 2] and groups.load_of(1) == [1, 1, 1]
 }
+
+test "a full group doesn't keep the others on its streets apart" {
+  // The houses are one group, which Ash fills. One comes between Elm's others, and before Oak's.
+  records = model.values([
+    "1,Ash,house", "2,Ash,a", "3,Ash,b", "4,Elm,c", "5,Elm,house", "6,Elm,d", "7,Oak,house",
+    "8,Oak,e", "9,Oak,f",
+  ])
+
+  registry = model.registry_of([[], [], [0, 1]], records)
+  groups = Groups.new(Graph.new(registry, 3)).joined(registry, 3)
+  expect groups.group_of == [0, 0, 0, 1, 0, 1, 0, 2, 2]
+  expect groups.load_of(0) == [3] and groups.load_of(1) == [2] and groups.load_of(2) == [2]
+}
