@@ -8,6 +8,12 @@
 - **Which matters more, the fewest files or keeping related records together?** We keep them
   together, even where cutting through a group would save a file. So towns that each fill just over
   half a file get a file each. On 200 towns of mixed sizes it took 170 files, where 155 would do.
+- **Should an empty folder be allowed as the output?** It is, but a new folder takes its place. That
+  has its permission bits, but not its group or ACL, so the group that it was made for can lose
+  access. The alternative is to refuse any folder that exists.
+- **Should `pack` refuse a listing with no final newline?** It doesn't, so a listing that's cut short
+  in its last field is packed with that field shortened. Refusing would also stop some that were
+  typed by hand, and would still miss a cut between lines.
 
 ## Rules that must always hold
 1. No record is lost or doubled: each one is in exactly one output file.
@@ -15,7 +21,7 @@
 3. Each pool of an output is sorted, and has no duplicate entry and no unused one.
 4. No pool of an output has more entries than a two-byte index can name.
 5. The output is split only when everything can't fit in one file.
-6. A damaged input is refused. It never crashes the program, and is never merged.
+6. A damaged pooled file is refused. It never crashes the program, and is never merged.
 7. The output is there whole or not at all, and no existing file is changed.
 
 ## Other rules
@@ -34,5 +40,7 @@
   message counts from 1, through all the inputs.
 - The format allows 255 pools, and 255 references in a row. One run takes up to 4,294,967,295 records
   and entries in all.
+- The output can't be named as `.`, or by a link, even if the folder is empty.
+- `show` escapes only backslashes and ASCII control characters. Other bytes are printed as they are.
 - A part's number has at least four digits, and the umask decides who may read the part.
 - A run that's killed may leave a folder .partial-tree-of-FOLDER, which the next run to FOLDER removes.

@@ -27,7 +27,8 @@ Build it with `stet build -o tmp/poolmerge`, and then:
 
 Everything is held in memory. On four cores, 200 files with ten million records in all (220 to
 420 MB) took under 1 GB, and 2.5 s to merge into one file. With a split they took 5 to 18 s, the
-longest being when references were random.
+longest being when references were random. A split of 430 MB whose descriptions all differ took
+1.2 GB.
 
 ## How sure it is
 
@@ -71,7 +72,7 @@ and writes nothing. It's proved that they can't be skipped, and only tested that
   large is cut by a heuristic, and the number of files isn't always the least possible. After a
   split, no file is empty, and each has its records in the inputs' order.
 - Wide or deep records don't make a split slow. It's timed against packing the same records whole.
-- A flipped bit or a truncated file is refused.
+- A pooled file that's truncated or has a flipped bit is refused. A listing has no such check.
 - What `show` prints, and that `pack` undoes it.
 - Each part is saved under its own name, and no existing file is changed. After a kill, a power cut
   or a disk failure, the output is whole or missing.

@@ -132,7 +132,8 @@ fn Joiner.largest_load_of(self, root: u32) -> u32 {
   @load_of(root).max() else panic("a graph has a pool")
 }
 
-// Joins the groups that use each entry, and returns for each entry one of those groups.
+// Joins the groups that use each entry, and returns for each entry one of those groups. The uses
+// are in order, and no entry is unused.
 fn Joiner.join_by_entry(edit self, uses: [Use]) -> List<u32> {
   var needed_by = List<u32>()
   for use in uses {
