@@ -162,6 +162,53 @@ test "pack makes a file from what show prints" with scenarios {
   })
 }
 
+const north_heading: [Str] = [
+  "pool towns",
+  "pool streets towns",
+  "pool owners",
+  "pool descriptions",
+  "records parcels streets owners descriptions",
+]
+
+const north_lines: [Str] = north_heading + [
+  "N-1\tHigh Street\tYork\tprivate\tshop",
+  "N-2\tMill Lane\tYork\tchurch\tmeadow",
+  "N-3\tHigh Street\tRipon\tprivate\thouse",
+]
+
+fn expect_refused_listing(text: Str, line: Int, problem: Str) {
+  write_file("north.txt", text)
+  expect run_command("pack north.txt -o out") == refusal(1, "north.txt: line {line}: {problem}")
+  expect run_command("show out/part-0001.pool").exit_code == 2
+}
+
+test "a listing that's cut short is refused, and nothing is written" with scenarios {
+  with_tool(() => {
+    no_ending = "the line has no ending, so the listing may be cut short"
+    expect_refused_listing(north_lines.join("\n").trim_suffix("se"), 8, no_ending)
+    expect_refused_listing(north_lines.join("\r\n") + "\r", 8, no_ending)
+    expect_refused_listing(north_heading.join("\n"), 5, no_ending)
+
+    // A mistake in the last line gives way to it, but one in an earlier line comes first.
+    first_record = north_lines[..6].join("\n")
+    expect_refused_listing("{first_record}\nN-2\tMill La", 7, no_ending)
+    expect_refused_listing(
+      "{first_record}\textra\nN-2\tMill La",
+      6,
+      "the record has too many fields",
+    )
+  })
+}
+
+test "a listing's lines may end in CR LF, and its last field may be empty" with scenarios {
+  with_tool(() => {
+    stdout = north_lines[..7].join("\n").trim_suffix("meadow") + "\n"
+    write_file("north.txt", stdout.replace("\n", "\r\n"))
+    expect run_command("pack north.txt -o out") == CommandResult {}
+    expect run_command("show out/part-0001.pool") == CommandResult { stdout }
+  })
+}
+
 test "a bad input is named, and nothing is written" with scenarios {
   with_tool(() => {
     write_file("cut", file_of(north)[..40])
