@@ -38,10 +38,12 @@ spec fn is_merge_of(parts: [List<u8>], files: [cli.File], limit: Int) -> Bool {
   }
 }
 
-// The parts keep the rules for what was packed, and passed the audit against the listing's text.
+// The listing doesn't stop inside a line. The parts keep the rules for what was packed, and passed
+// the audit against the listing's text.
 spec fn is_pack_of(parts: [List<u8>], file: cli.File, limit: Int) -> Bool {
   any io.read(path, _) returned text {
     path == file.path()
+      and text.last() == '\n'
       and (any pack.pack(listed) returned packed {
         listed == text and is_output(parts, [packed], limit)
       })

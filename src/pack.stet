@@ -25,6 +25,8 @@ pub fn pack(listing: [u8]) -> Registry fails BadLine {
     is_sound(result) and format.has_valid_layout(tables_of(result))
   }
 
+  claim if succeeds { listing.last() == '\n' }
+
   var pools = List<Table>(), builder: Builder? = none
   lines = listing.lines()
   for i, line in lines {

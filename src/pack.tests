@@ -19,6 +19,26 @@ test "packing undoes listing" (seed: u32) {
   expect pack(text) == registry
 }
 
+test "wherever a listing is cut, it's refused or gives its first records unchanged" (seed: u32) {
+  var rng = random.new(seed)
+  shape = model.random_shape(edit rng)
+  records = model.random_records(edit rng, shape, 4)
+  registry = model.registry_of(shape, records)
+  var text = listing.heading(registry).into_bytes()
+  listing.write_records(registry, piece => text.extend(piece))
+  if rng.chance(0.5) { text = text.replace("\n", "\r\n") }
+
+  for size in 1..=text.size {
+    cut = text[..size]
+    whole_lines = cut.count(byte => byte == '\n')
+    if cut.ends_with("\n") and whole_lines >= shape.size {
+      expect pack(cut) == model.registry_of(shape, records[..whole_lines - shape.size])
+    } else {
+      expect pack(cut) fails BadLine { .. }
+    }
+  }
+}
+
 test "any bytes survive a listing" (texts: List<List<u8>>) {
   var registry = Registry { pools: [], records: Table { name: "r", columns: [] } }
   for bytes in texts + [[0xef, 0xbb, 0xbf, '\r'], []] { registry.records.texts.push(bytes) }
