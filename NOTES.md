@@ -11,9 +11,6 @@
 - **Should an empty folder be allowed as the output?** It is, but a new folder takes its place. That
   has its permission bits, but not its group or ACL, so the group that it was made for can lose
   access. The alternative is to refuse any folder that exists.
-- **Should `pack` refuse a listing with no final newline?** It doesn't, so a listing that's cut short
-  in its last field is packed with that field shortened. Refusing would also stop some that were
-  typed by hand, and would still miss a cut between lines.
 
 ## Rules that must always hold
 1. No record is lost or doubled: each one is in exactly one output file.
@@ -23,6 +20,7 @@
 5. The output is split only when everything can't fit in one file.
 6. A damaged pooled file is refused. It never crashes the program, and is never merged.
 7. The output is there whole or not at all, and no existing file is changed.
+8. A listing that's cut short inside a line is never packed.
 
 ## Other rules
 - All inputs need the same layout: the same table names and references, in the same order.
@@ -38,6 +36,9 @@
 - Inputs with no records give one file, with empty pools.
 - A record that alone needs more entries than `--max-entries` allows is refused. Its number in the
   message counts from 1, through all the inputs.
+- A listing's last line is refused if it has no line feed, whatever else is wrong with it. A carriage
+  return alone is no ending. A mistake on an earlier line is reported first.
+- An empty listing is refused for its missing heading.
 - The format allows 255 pools, and 255 references in a row. One run takes up to 4,294,967,295 records
   and entries in all.
 - The output can't be named as `.`, or by a link, even if the folder is empty.

@@ -22,6 +22,9 @@ Build it with `stet build -o tmp/poolmerge`, and then:
   folder has to be new or empty, and it appears whole or not at all.
 - `show FILE...` prints records as tab-separated text, and `pack LISTING -o FOLDER` makes files from
   such text. src/listing.stet describes the text, and src/format.stet the binary format.
+- `pack` refuses a listing whose last line has no ending, since it may be cut short. So a listing
+  typed by hand needs its final newline. A cut exactly between two records can't be noticed, and nor
+  can one just after the heading: the records before the cut are packed.
 - It exits with 1 for a bad input, 2 for a wrong command line or a file that can't be read, and 3 if
   the output can't be written.
 
@@ -43,14 +46,16 @@ says what a record resolves to. These are proved too:
 - The reader of pooled files never panics. It accepts a file only if the checksum is right, each pool
   is sorted, has no duplicate and has at most 65,536 entries, and every reference names an entry.
 - The writer follows the format, and the reader gives back just what any good file holds.
+- `pack` saves nothing unless the listing's last byte is a line feed.
 - Only `save` writes files, it's given the folder that `--out` names, and the bytes that it's given
   have passed the audit below.
 - `merge` and `pack` exit with 0 only if the library's save of that folder succeeded. It's asked to
   sync the folder, and never to replace one that has files in it.
 
 The proofs stop there. They don't say that a run gets as far as saving, rather than panicking,
-looping or running out of memory, or that `save` puts each part in the folder. For `pack`, they begin
-after the listing has been read and pooled. They assume the claims of Stet's own libraries.
+looping or running out of memory, or that `save` puts each part in the folder. For `pack`, those
+about records begin after the listing has been read and pooled. They assume the claims of Stet's own
+libraries.
 
 **Checked on every run, before anything is saved.** If one of these checks fails, the program panics
 and writes nothing. It's proved that they can't be skipped, and only tested that they pass.
@@ -72,7 +77,9 @@ and writes nothing. It's proved that they can't be skipped, and only tested that
   large is cut by a heuristic, and the number of files isn't always the least possible. After a
   split, no file is empty, and each has its records in the inputs' order.
 - Wide or deep records don't make a split slow. It's timed against packing the same records whole.
-- A pooled file that's truncated or has a flipped bit is refused. A listing has no such check.
+- A pooled file that's truncated or has a flipped bit is refused. A listing has no checksum.
+- Which line and mistake are reported for a bad listing, and that one which is cut between records
+  gives the earlier ones unchanged.
 - What `show` prints, and that `pack` undoes it.
 - Each part is saved under its own name, and no existing file is changed. After a kill, a power cut
   or a disk failure, the output is whole or missing.

@@ -91,7 +91,7 @@ test "any listing that packs has the fingerprint of what was packed" (seed: u32)
     for _ in 0..rng.below(4) { text.add(one_of(edit rng, pieces)) }
   }
 
-  if rng.chance(0.5) { text.add(one_of(edit rng, ends)) }
+  text.add(one_of(edit rng, ends))
   packed = pack.pack(text) catch _ { return }
   expect listing_fingerprint(text) == fingerprint([packed])
 }

@@ -8,6 +8,7 @@
 // A line of the heading names a table, and then the earlier pools that it refers to. Each line
 // after the `records` line is a record: its text and then its references, each written in the same
 // way, with a tab (→) between fields. A field has \\ for a backslash, and \xHH for any byte.
+// Every line ends with LF or CR LF, even the last.
 import ./tables { Registry, Table }
 
 const plain_bytes = ascii_set_where(c => c >= ' ' and c != '\\' and c != 127)

@@ -14,6 +14,7 @@ pub table Problem  | message: Str {
   too_few_fields   | "the record has too few fields"
   too_many_fields  | "the record has too many fields"
   bad_escape       | `a backslash has to begin \\ or \xHH`
+  no_ending        | "the line has no ending, so the listing may be cut short"
 }
 
 pub data BadLine { number: Int, problem: Problem }
@@ -30,7 +31,10 @@ pub fn pack(listing: [u8]) -> Registry fails BadLine {
   var pools = List<Table>(), builder: Builder? = none
   lines = listing.lines()
   for i, line in lines {
+    invariant if builder is not none { i < lines.size or listing.ends_with("\n") }
+
     {
+      if i == lines.size - 1 and not listing.ends_with("\n") { fail Problem.no_ending }
       if edit builder is some(started) {
         started.add_record(line)
       } else if read_declaration(line, edit pools) is some(records) {

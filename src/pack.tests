@@ -6,8 +6,9 @@ const heading = "pool t0\npool t1 t0\npool t2\nrecords t3 t1 t2\n"
 
 test "a listing is pooled and sorted" {
   expected = model.values(["p1,Oak,York,state", "p\\2,Oak,Bath,", "A\t,Oak,York,state"])
-  expect pack("{heading}p1\tOak\tYork\tstate\r\np\\\\2\tOak\tBath\t\n\\x41\\x09\tOak\tYork\tstate")
-    == model.registry_of(model.parcels, expected)
+  expect pack(
+    "{heading}p1\tOak\tYork\tstate\r\np\\\\2\tOak\tBath\t\n\\x41\\x09\tOak\tYork\tstate\n"
+  ) == model.registry_of(model.parcels, expected)
 }
 
 test "packing undoes listing" (seed: u32) {
@@ -34,7 +35,8 @@ test "wherever a listing is cut, it's refused or gives its first records unchang
     if cut.ends_with("\n") and whole_lines >= shape.size {
       expect pack(cut) == model.registry_of(shape, records[..whole_lines - shape.size])
     } else {
-      expect pack(cut) fails BadLine { .. }
+      problem: Problem = if cut.ends_with("\n") { :bad_heading } else { :no_ending }
+      expect pack(cut) fails BadLine { number: whole_lines + 1, problem }
     }
   }
 }
@@ -52,13 +54,13 @@ test "a mistake is reported with its line" {
   expect pack("pool a\n") fails BadLine { number: 2, problem: :bad_heading }
   expect pack("table a\n") fails BadLine { number: 1, problem: :bad_heading }
   expect pack("pool a\npool\n") fails BadLine { number: 2, problem: :bad_heading }
-  expect pack(concat(["pool ", [0xff]])) fails BadLine { number: 1, problem: :bad_heading }
+  expect pack(concat(["pool ", [0xff], "\n"])) fails BadLine { number: 1, problem: :bad_heading }
   expect pack("pool a\nrecords a\n") fails BadLine { number: 2, problem: :bad_name }
   expect pack("pool a a\n") fails BadLine { number: 1, problem: :unknown_pool }
   expect pack("{heading}p\ta\tb\n") fails BadLine { number: 5, problem: :too_few_fields }
   expect pack("{heading}p\ta\tb\tc\td\n") fails BadLine { number: 5, problem: :too_many_fields }
   for field in [`\`, `\t`, `\x4`, `\xg0`] {
-    expect pack("records r\n{field}") fails BadLine { number: 2, problem: :bad_escape }
+    expect pack("records r\n{field}\n") fails BadLine { number: 2, problem: :bad_escape }
   }
 }
 
@@ -68,12 +70,12 @@ fn chain(pools: Int) -> Text {
 }
 
 test "the most pools and columns that a file can have" {
-  deepest = pack("{chain(255)}records r p254\nx{"\tx".repeat(255)}")
-  widest = pack("pool p\nrecords r{" p".repeat(255)}\nx{"\tx".repeat(255)}")
+  deepest = pack("{chain(255)}records r p254\nx{"\tx".repeat(255)}\n")
+  widest = pack("pool p\nrecords r{" p".repeat(255)}\nx{"\tx".repeat(255)}\n")
   for registry in [deepest, widest] { expect format.decode(format.encode(registry)) == registry }
 
   expect pack(chain(256)) fails BadLine { number: 256, problem: :too_many_pools }
-  expect pack("pool p\nrecords r{" p".repeat(256)}") fails BadLine {
+  expect pack("pool p\nrecords r{" p".repeat(256)}\n") fails BadLine {
     problem: :too_many_columns,
     ..,
   }

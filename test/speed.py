@@ -29,7 +29,7 @@ def check_split(rng, tables, limit):
         heading += f"{kind} t{number}{f' t{number - 1}' * columns}\n"
         rows = ["\t".join([str(row), *rng.choices(rows, k=columns)]) for row in range(count)]
     with open("listing", "w") as file:
-        file.write(heading + "\n".join(rows))
+        file.write(heading + "\n".join(rows) + "\n")
 
     whole = max(cpu_seconds(), 0.05)
     split = cpu_seconds("--max-entries", str(limit))
