@@ -49,6 +49,26 @@ expect_exit 3 "$PROGRAM" merge north/* -o kept
 [ "$(ls -A kept)" = notes ]
 [ "$(cat kept/notes)" = mine ]
 
+# A folder that was prepared for a group stays the same folder, with nothing in it or beside it.
+mkdir national national/2026
+chgrp users national/2026 || echo "so the folder keeps this user's own group"
+chmod 2770 national/2026
+before=$(ls -dil national/2026)
+umask 022
+expect_exit 3 "$PROGRAM" merge north/* -o national/2026
+expect_text err '2026: it already exists'
+expect_exit 3 "$PROGRAM" pack "$examples/north.txt" -o national/2026
+expect_text err '2026: it already exists'
+[ "$(ls -dil national/2026)" = "$before" ]
+[ "$(find national -mindepth 1)" = national/2026 ]
+
+# A new folder inside it inherits its group, and so do the parts.
+expect_exit 0 "$PROGRAM" merge north/* -o national/2026/merged
+cmp national/2026/merged/part-0001.pool north/part-0001.pool
+group_of() { ls -dln "$1" | awk '{ print $4 }'; }
+[ "$(group_of national/2026/merged)" = "$(group_of national/2026)" ]
+[ "$(group_of national/2026/merged/part-0001.pool)" = "$(group_of national/2026)" ]
+
 # No part takes another's name when their numbers pass four digits, and they merge back into one.
 awk 'BEGIN { print "pool plots\nrecords parcels plots"; for (n = 0; n < 10001; n++) print n "\t" n }' > plots
 expect_exit 0 "$PROGRAM" pack plots -o many --max-entries 1
