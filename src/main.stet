@@ -140,7 +140,10 @@ fn show(inputs: [Registry]) {
 fn save(parts: [List<u8>], folder: Path) {
   // It's synced, nothing is replaced, and no failure is hidden.
   claim if succeeds { file_trees.save_tree_with(folder, _, _) returned _ }
-  claim before file_trees.save_tree_with(_, given, _) { given.durable and not given.replace_target }
+  claim before file_trees.save_tree_with(_, given, _) {
+    given.durable and not given.replace_target and not given.allow_empty_target
+  }
+
   claim never uses files except [file_trees.save_tree_with, file_trees.TreeWriter.add_file]
 
   options = system.TreeOptions {
