@@ -8,9 +8,6 @@
 - **Which matters more, the fewest files or keeping related records together?** We keep them
   together, even where cutting through a group would save a file. So towns that each fill just over
   half a file get a file each. On 200 towns of mixed sizes it took 170 files, where 155 would do.
-- **Should an empty folder be allowed as the output?** It is, but a new folder takes its place. That
-  has its permission bits, but not its group or ACL, so the group that it was made for can lose
-  access. The alternative is to refuse any folder that exists.
 
 ## Rules that must always hold
 1. No record is lost or doubled: each one is in exactly one output file.
@@ -21,6 +18,8 @@
 6. A damaged pooled file is refused. It never crashes the program, and is never merged.
 7. The output is there whole or not at all, and no existing file is changed.
 8. A listing that's cut short inside a line is never packed.
+9. No file or folder that existed before a run is replaced, or has its group or mode changed, apart
+   from what a killed run left behind.
 
 ## Other rules
 - All inputs need the same layout: the same table names and references, in the same order.
@@ -41,7 +40,8 @@
 - An empty listing is refused for its missing heading.
 - The format allows 255 pools, and 255 references in a row. One run takes up to 4,294,967,295 records
   and entries in all.
-- The output can't be named as `.`, or by a link, even if the folder is empty.
+- A link counts as having the output's name, even if it leads nowhere. A refusal leaves nothing
+  beside the output.
 - `show` escapes only backslashes and ASCII control characters. Other bytes are printed as they are.
 - A part's number has at least four digits, and the umask decides who may read the part.
 - A run that's killed may leave a folder .partial-tree-of-FOLDER, which the next run to FOLDER removes.

@@ -18,15 +18,23 @@ Build it with `stet build -o tmp/poolmerge`, and then:
     tmp/poolmerge merge tmp/north/* tmp/south/* -o tmp/split --max-entries 3
     tmp/poolmerge show tmp/split/part-0001.pool
 
-- `merge FILE... -o FOLDER` creates the folder, with part-0001.pool and any further parts. The
-  folder has to be new or empty, and it appears whole or not at all.
+- `merge FILE... -o FOLDER` creates the folder, with part-0001.pool and any further parts. It
+  appears whole or not at all.
 - `show FILE...` prints records as tab-separated text, and `pack LISTING -o FOLDER` makes files from
   such text. src/listing.stet describes the text, and src/format.stet the binary format.
 - `pack` refuses a listing whose last line has no ending, since it may be cut short. So a listing
   typed by hand needs its final newline. A cut exactly between two records can't be noticed, and nor
   can one just after the heading: the records before the cut are packed.
+- Both `merge` and `pack` only ever create their folder. If anything has its name, even an empty
+  folder, they exit with 3 and leave that alone.
 - It exits with 1 for a bad input, 2 for a wrong command line or a file that can't be read, and 3 if
   the output can't be written.
+
+To share an output with a group, prepare a folder for that group, and put the output inside it. The
+new folder and its parts inherit the group, and your umask decides their modes.
+
+    mkdir tmp/national && chgrp users tmp/national && chmod 2770 tmp/national
+    tmp/poolmerge merge tmp/north/* tmp/south/* -o tmp/national/2026
 
 Everything is held in memory. On four cores, 200 files with ten million records in all (220 to
 420 MB) took under 1 GB, and 2.5 s to merge into one file. With a split they took 5 to 18 s, the
@@ -50,7 +58,7 @@ says what a record resolves to. These are proved too:
 - Only `save` writes files, it's given the folder that `--out` names, and the bytes that it's given
   have passed the audit below.
 - `merge` and `pack` exit with 0 only if the library's save of that folder succeeded. It's asked to
-  sync the folder, and never to replace one that has files in it.
+  sync the folder, and never to replace one, even if it's empty.
 
 The proofs stop there. They don't say that a run gets as far as saving, rather than panicking,
 looping or running out of memory, or that `save` puts each part in the folder. For `pack`, those
@@ -81,6 +89,8 @@ and writes nothing. It's proved that they can't be skipped, and only tested that
 - Which line and mistake are reported for a bad listing, and that one which is cut between records
   gives the earlier ones unchanged.
 - What `show` prints, and that `pack` undoes it.
-- Each part is saved under its own name, and no existing file is changed. After a kill, a power cut
-  or a disk failure, the output is whole or missing.
+- Each part is saved under its own name. After a kill, a power cut or a disk failure, the output is
+  whole or missing.
+- The library leaves what has the output's name as it was, with its group and mode, and nothing
+  beside it. A new folder inside a prepared one inherits its group.
 - The refusal of more than 4,294,967,295 records and entries, which is tried with a lower limit.

@@ -150,7 +150,6 @@ fn save(parts: [List<u8>], folder: Path) {
     max_total_bytes: Size.largest(),
     max_entries: Size.largest(),
     mode: 0o666,
-    allow_empty_target: true,
   }
 
   file_trees.save_tree_with(folder, options, (edit tree) => {

@@ -40,11 +40,9 @@ expect_text err 'already exists'
 (umask 002 && "$PROGRAM" merge north/* -o shared)
 ls -l shared/part-0001.pool | grep -q '^-rw-rw-r--'
 
-# An empty folder may be the output, but one with any file in it is left alone.
-mkdir empty kept
+# A folder with a file in it is left alone.
+mkdir kept
 echo mine > kept/notes
-expect_exit 0 "$PROGRAM" merge north/* -o empty
-cmp empty/part-0001.pool north/part-0001.pool
 expect_exit 3 "$PROGRAM" merge north/* -o kept
 [ "$(ls -A kept)" = notes ]
 [ "$(cat kept/notes)" = mine ]
