@@ -276,6 +276,17 @@ test "nothing that exists is replaced" with scenarios {
   })
 }
 
+test "an output that exists is named as it was typed" with scenarios {
+  with_tool(() => {
+    write_file("national/notes.txt", "one folder a year\n")
+    expect run_command("merge north -o national/2026") == CommandResult {}
+    part = "national/2026/part-0001.pool"
+    typed = each("national/2026", "national/2026/", "./national//2026", "/here/national/2026", part)
+    expect run_command("merge {part} {part} -o {typed}") == refusal(3, "{typed}: it already exists")
+    expect read_file_bytes(part) == file_of(north)
+  })
+}
+
 type Thing = empty_folder | full_folder | file | pipe | link_to_folder | broken_link
 
 // Makes national/2026. A file or a folder gets a group that isn't the program's own.
@@ -325,12 +336,14 @@ fn with_national_folder(scene: fn()) {
   })
 }
 
+fn already_exists() -> CommandResult { refusal(3, "national/2026: it already exists") }
+
 test "whatever has the output's name stays as it was, with nothing beside it" with scenarios {
   with_national_folder(() => {
     prepare(each(Thing.all))
     before = survey()
     command = each("merge north south", "merge north south --max-entries 2", "pack listing")
-    expect run_command("{command} -o national/2026").exit_code == 3
+    expect run_command("{command} -o national/2026") == already_exists()
     expect survey() == before
   })
 }
@@ -352,7 +365,7 @@ test "a folder that's made at any moment of a run isn't replaced" with scenarios
 
     if operation == last { expect made is none }  // So no operation was left out.
     if made is some(some(before)) {
-      expect run.exit_code == 3 and survey() == before
+      expect run == already_exists() and survey() == before
     } else {
       expect run == CommandResult {}
       expect read_file_bytes("national/2026/part-0001.pool") == file_of(north)

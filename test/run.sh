@@ -54,9 +54,9 @@ chmod 2770 national/2026
 before=$(ls -dil national/2026)
 umask 022
 expect_exit 3 "$PROGRAM" merge north/* -o national/2026
-expect_text err '2026: it already exists'
+expect_text err 'poolmerge: national/2026: it already exists'
 expect_exit 3 "$PROGRAM" pack "$examples/north.txt" -o national/2026
-expect_text err '2026: it already exists'
+expect_text err 'poolmerge: national/2026: it already exists'
 [ "$(ls -dil national/2026)" = "$before" ]
 [ "$(find national -mindepth 1)" = national/2026 ]
 
