@@ -40,8 +40,8 @@
 - An empty listing is refused for its missing heading.
 - The format allows 255 pools, and 255 references in a row. One run takes up to 4,294,967,295 records
   and entries in all.
-- A link counts as having the output's name, even if it leads nowhere. A refusal leaves nothing
-  beside the output.
+- A link counts as having the output's name, even if it leads nowhere. The refusal names the output
+  as it was typed, and leaves nothing beside it. `.`, `..` and `/` are refused as invalid paths.
 - `show` escapes only backslashes and ASCII control characters. Other bytes are printed as they are.
 - A part's number has at least four digits, and the umask decides who may read the part.
 - A run that's killed may leave a folder .partial-tree-of-FOLDER, which the next run to FOLDER removes.

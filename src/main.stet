@@ -157,7 +157,10 @@ fn save(parts: [List<u8>], folder: Path) {
       tree.add_file("part-{(i + 1).zero_pad(4)}.pool", add => add(part))
     }
   }) catch e {
-    fail Failure { trouble: :not_written, message: e.operator_message() }
+    // The library's own message for this has only the last part of the path.
+    is_taken = e.code == "exists"
+    message = if is_taken { io.error(folder, :exists).unquoted() } else { e.operator_message() }
+    fail Failure { trouble: :not_written, message }
   }
 }
 
