@@ -89,8 +89,8 @@ and writes nothing. It's proved that they can't be skipped, and only tested that
 - Which line and mistake are reported for a bad listing, and that one which is cut between records
   gives the earlier ones unchanged.
 - What `show` prints, and that `pack` undoes it.
-- Each part is saved under its own name. After a kill, a power cut or a disk failure, the output is
-  whole or missing.
-- The library leaves what has the output's name as it was, with its group and mode, and nothing
-  beside it. A new folder inside a prepared one inherits its group.
+- Each part is saved under its own name, and no existing file is changed. After a kill, a power cut
+  or a disk failure, the output is whole or missing.
+- Whatever has the output's name keeps its inode, group and mode, and nothing is left beside it. The
+  refusal names it as it was typed. A new folder inside a prepared one inherits its group.
 - The refusal of more than 4,294,967,295 records and entries, which is tried with a lower limit.
