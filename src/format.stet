@@ -440,6 +440,8 @@ fn read_texts(edit input: Cursor, rows: Size) -> Texts {
   ends.reserve(rows)
   for row in 0..rows {
     invariant ends.size == row and end == (ends.last() else 0)
+
+    // The ends never fall, as Texts requires.
     invariant every i, each in ends { each <= end and (i == 0 or ends[i - 1] <= each) }
     invariant every held: Texts {
       if held.count() == rows and (old input.rest).starts_with(texts_bytes(held)) {

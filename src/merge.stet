@@ -72,6 +72,7 @@ fn merge_round(take inputs: List<Registry>, first: ProofOnly<Registry>) -> List<
         and all_records(batches[done]) == all_records(had[done])
     }
 
+    // The batches that are still to do are untouched.
     invariant every left in at..batches.size { identical(batches[left], had[left]) }
 
     batch = [merge_batch(batch.take(), first)]

@@ -32,9 +32,10 @@ pub fn Ranks.of(take members: List<u32>) -> Ranks {
   size = Int(members.last() else 0) / 64 + 1
   var words = List.filled(size, u64(0)), before = List.filled(size, Size(0))
   for at, member in members {
-    // Each member so far has its rank, and the last of them is the highest bit that's set.
+    // The last member so far is the highest bit that's set.
     spec last = Int(members.get(at - 1) else 0)
 
+    // Each member so far has its rank.
     invariant every done in 0..at { rank(words, before, members[done]) == done }
     invariant every word in 0..size {
       if at == 0 or word > last / 64 { words[word] == 0 }

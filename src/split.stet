@@ -96,11 +96,7 @@ fn rows_by_file(file_of: [cut.FileNumber], file_count: Size) -> List<List<u32>> 
   claim lists_each_once(result, file_of.size)
 
   var files = List.filled(file_count, List<u32>())
-  for at, file in file_of {
-    invariant at <= 1 << 32
-
-    files[file - 1].push(u32(at))
-  }
+  for at, file in file_of { files[file - 1].push(u32(at)) }
 
   files
 }

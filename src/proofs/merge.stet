@@ -136,12 +136,6 @@ proof fn starts_sound(inputs: [Registry], merged: Registry, maps: [List<List<u32
   require every number, pool in merged.pools { is_merged(inputs, number, pool, maps) }
   claim is_sound(merged)
 
-  prove every number, pool in merged.pools {
-    rises(pool)
-      and is_rectangular(pool)
-      and every i, input in inputs { is_mapped(input, number, pool, maps[i]) }
-  }
-
   prove every number, pool in merged.pools { is_linked_at(tables_of(merged), number) } by {
     prove is_linked_at(tables_of(inputs[0]), number) and is_mapped(inputs[0], number, pool, maps[0])
     prove every c, column in pool.columns {
@@ -194,10 +188,6 @@ proof fn appending_records(
     }
   } by {
     prove now.records.row(row).indexes[c] == index
-    if row < had {
-      prove was.records.row(row).indexes[c] == index
-        and was.records.columns[c].indexes[row] == index
-    }
   }
 
   prove every row in 0..had {

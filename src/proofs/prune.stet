@@ -64,12 +64,6 @@ proof fn used_is_covered(all: [Table], maps: [List<u32>], number: Int) {
   claim is_covered(all[number], maps)
 }
 
-proof fn renumbered_translates_back(now: Table, was: Table, maps: [List<u32>]) {
-  require is_renumbered(now, was, maps), is_rectangular(was)
-  claim is_rectangular(now) and now.size() == was.size()
-  claim every row in 0..now.size() { translated(now, row, maps) == was.row(row) }
-}
-
 proof fn renumbered_still_refers(now: Table, was: Table, maps: [List<u32>], pool: Int, entry: Int) {
   require is_renumbered(now, was, maps),
     0 <= pool < maps.size,
@@ -97,9 +91,7 @@ proof fn pruning_is_right(all: [Table], selected: [Table], pruned: [Table], maps
     value_of(pruned, maps.size, row) == value_of(all, maps.size, row)
   }
 
-  prove every pool in 0..maps.size { lands_in(pruned[pool], all[pool], maps[pool], maps) } by {
-    renumbered_translates_back(pruned[pool], selected[pool], maps)
-  }
+  prove every pool in 0..maps.size { lands_in(pruned[pool], all[pool], maps[pool], maps) }
 
   prove every number in 0..all.size { is_linked_at(pruned, number) }
 
