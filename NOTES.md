@@ -1,7 +1,9 @@
 # Notes
 
 ## Open questions
-None.
+- "A bad input is reported first", before a wrong POOL. Does a record that's too large for
+  `--max-entries` count as one? For now it doesn't, since it's only found while the parts are decided,
+  which takes a POOL. So a run with both mistakes names the pool, and exits with 2.
 
 ## Rules that must always hold
 1. No record is lost or doubled: each one is in exactly one output file.
@@ -14,6 +16,8 @@ None.
 8. A listing that's cut short inside a line is never packed.
 9. No file or folder that existed before a run is replaced, or has its group or mode changed, apart
    from what a killed run left behind.
+10. With `--keep-together`, if an entry's records fit in one file, they're all in one part. The rules
+    above hold with that option too.
 
 ## Other rules
 - The program's own file format is the registry's format. Each file declares its pools and what they
@@ -27,14 +31,38 @@ None.
 - An input may have unused entries, which are dropped and never cause a split. One whose pool is out
   of order or has a duplicate is refused as damaged.
 - Within an output, records keep the order of the inputs. The same inputs give the same bytes.
-- Keeping related records together comes before the fewest files, and a cut isn't always the best
-  one. So towns that each fill just over half a file get a file each.
-- Records that are linked by shared entries stay in one file if they fit in one. Where they don't,
-  links through the smallest pool give way first, so a street is kept whole before an owner category.
-- Records that overflowing pools alone link into more than a file are divided by those pools alone.
+- Without `--keep-together`:
+  - Keeping related records together comes before the fewest files, and a cut isn't always the best
+    one. So towns that each fill just over half a file get a file each.
+  - Records that are linked by shared entries stay in one file if they fit in one. Where they don't,
+    links through the smallest pool give way first, so a street is kept whole before an owner
+    category.
+  - Records that overflowing pools alone link into more than a file are divided by those pools alone.
+- For a given pool, a record belongs to the entry that it leads to, directly or through other pools.
+  If it leads there in several ways, only the first counts, in the order that `show` prints its fields.
+- With `--keep-together POOL`, unless everything fits in one file:
+  - The entries that have records are taken in the pool's order. All of an entry's records join the
+    current part if every pool there stays within the limit, with shared entries counted once.
+    Otherwise they begin the next part. An earlier part is never gone back to.
+  - An entry whose records can't fit in one file gets consecutive parts of its own, at its place in
+    that order: those that its records alone would get without the option. The next entry begins a
+    new part.
+  - Once the output is saved, each such entry gets a line on standard error, in order, as in
+    `poolmerge: too large for one part, so in parts 3 to 4: Briggate, Leeds`. Its fields are written
+    as by `show`, and never shortened. The exit code is 0, even if the line can't be written.
+- `where` prints no heading, and a line for each entry and each file that has records belonging to it.
+  Lines are in the pool's order across all the files, and for one entry in the order that the files
+  were named. A file that's named twice is listed twice. Its name is as typed, escaped like a field.
+- `where` refuses the files that `show` refuses, in the same way, and then prints nothing.
+- POOL has to name a pool that the layout's references lead to from the records, even if everything
+  fits or there are no records. Anything else, even the records' own name, exits with 2 and
+  `poolmerge: the records lead to no pool named POOL`, and nothing is written. A bad input is
+  reported before that, and an output that exists after it.
+- `where` and `--keep-together` take about as long as a plain merge, even for a pool with millions of
+  entries.
 - Inputs with no records give one file, with empty pools.
 - A record that alone needs more entries than `--max-entries` allows is refused. Its number in the
-  message counts from 1, through all the inputs.
+  message counts from 1, through all the inputs. If there are several, the first is named.
 - A listing's last line is refused if it has no line feed, whatever else is wrong with it. A carriage
   return alone is no ending. A mistake on an earlier line is reported first.
 - An empty listing is refused for its missing heading.
