@@ -57,6 +57,21 @@ pub fn fits(shape: Shape, records: [Value], limit: Int) -> Bool {
   needed(shape, records).all(pool => pool.size <= limit)
 }
 
+// Returns the table that each of a row's fields is from, in the order that `show` prints them.
+fn tables_of_fields(shape: Shape, table: Int) -> List<Int> {
+  [table] + shape[table].flat_map(pool => tables_of_fields(shape, pool))
+}
+
+pub fn leads_to(shape: Shape, pool: Int) -> Bool {
+  tables_of_fields(shape, shape.size - 1)[1..].has(pool)
+}
+
+// Returns the entry of a pool that a record belongs to.
+pub fn entry_of(shape: Shape, pool: Int, record: Value) -> Value {
+  at = tables_of_fields(shape, shape.size - 1).find(pool) else panic("it leads to no such pool")
+  copy record[at..at + width(shape, pool)]
+}
+
 // Returns the registry of these records. Its pools also have the entries that `deleted` would need.
 pub fn registry_of(shape: Shape, records: [Value], deleted: [Value] = []) -> Registry {
   rows = needed(shape, records + deleted) + [copy records]
