@@ -33,7 +33,7 @@ pub fn write_records<E>(registry: Registry, add: fn([u8]) fails E) {
 }
 
 // The depth is at most the number of pools.
-fn write_row<E>(table: Table, row: Int, pools: [Table], add: fn([u8]) fails E) {
+pub fn write_row<E>(table: Table, row: Int, pools: [Table], add: fn([u8]) fails E) {
   write_field(table.texts.at(row), add)
   for column in table.columns {
     add("\t")
@@ -41,7 +41,7 @@ fn write_row<E>(table: Table, row: Int, pools: [Table], add: fn([u8]) fails E) {
   }
 }
 
-fn write_field<E>(text: [u8], add: fn([u8]) fails E) {
+pub fn write_field<E>(text: [u8], add: fn([u8]) fails E) {
   var written = 0
   for at, byte in text {
     if byte >= 128 or plain_bytes.has(byte) { continue }

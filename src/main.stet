@@ -6,9 +6,11 @@ import io
 import system
 import ./audit { Fingerprint }
 import ./format
+import ./index { Index }
 import ./listing
 import ./output { PoolLimit, are_good_inputs, is_output }
 import ./pack
+import ./routes { Route }
 import ./tables { Registry }
 
 // What's saved is right for this command line, in the folder that it names.
@@ -19,7 +21,7 @@ claim before save(parts, folder) {
         folder == target.out.path() and is_merge_of(parts, files, target.max_entries)
       :pack(file, target) =>
         folder == target.out.path() and is_pack_of(parts, file, target.max_entries)
-      :show(_) => false
+      :show(_) | :locate(_, _) => false
     }
   }
 }
@@ -57,9 +59,10 @@ spec fn is_pack_of(parts: [List<u8>], file: cli.File, limit: Int) -> Bool {
 data Options { command: Command }
 
 type Command =
-  | merge(files: Files, Output)      // merge pooled files
-  | pack(listing: cli.File, Output)  // make pooled files from text
-  | show(files: Files)               // print their records as text
+  | merge(files: Files, Output)       // merge pooled files
+  | pack(listing: cli.File, Output)   // make pooled files from text
+  | show(files: Files)                // print their records as text
+  | locate(pool: Text, files: Files)  // print which files have each entry's records
 
 type Files = List<cli.File> where it.size > 0
 
@@ -69,12 +72,14 @@ data Output {
 }
 
 Options is cli.Cli { command as "COMMAND" }
+Command is cli.Cli { locate as "where" }
 Output is cli.Cli { out as "-o --out FOLDER", max_entries as "--max-entries N" }
 
-table Trouble | exit_code: u8 {
-  bad_input   | 1
-  unreadable  | 2
-  not_written | 3
+table Trouble  | exit_code: u8 {
+  bad_input    | 1
+  unreadable   | 2
+  no_such_pool | 2
+  not_written  | 3
 }
 
 data Failure { trouble: Trouble, message: Text }
@@ -127,13 +132,33 @@ fn pack_file(file: cli.File) -> (Registry, Fingerprint) {
   (packed, audit.listing_fingerprint(contents))
 }
 
+fn route_to(pool: Str, layout: Registry) -> Route {
+  routes.find(layout, pool) else fail Failure {
+    trouble: :no_such_pool,
+    message: "the records lead to no pool named {pool}",
+  }
+}
+
+fn incomplete(problem: io.Error) -> Failure {
+  Failure { trouble: :not_written, message: "the output is incomplete: {problem}" }
+}
+
 fn show(inputs: [Registry]) {
   io.with_stdout(add => {
     add(listing.heading(inputs[0]))
     for input in inputs { listing.write_records(input, add) }
   }) catch e {
-    fail Failure { trouble: :not_written, message: "the output is incomplete: {e}" }
+    fail incomplete(e)
   }
+}
+
+fn print_index(pool: Str, files: Files) {
+  inputs = load_all(files)
+  check_row_count(inputs)
+  route = route_to(pool, inputs[0])
+  names = files.map(file => system.raw_name_bytes(file.text()))
+  found = Index.new(inputs, route)
+  io.with_stdout(add => found.write(names, add)) catch e { fail incomplete(e) }
 }
 
 // The folder appears whole or not at all, so nobody can take some of the parts for all of them.
@@ -201,6 +226,7 @@ fn run(command: Command) {
       write_out([packed], expected, target)
     }
     :show(files) => show(load_all(files))
+    :locate(pool, files) => print_index(pool, files)
   }
 }
 
@@ -208,7 +234,9 @@ fn main() -> u8 {
   // If `merge` or `pack` reports success, its output was saved.
   claim result != 0
     or save returned _
-    or not any cli.read<Options>(_, _, _, _, _) returned options { options.command is not :show(_) }
+    or not any cli.read<Options>(_, _, _, _, _) returned options {
+      options.command is :merge(_, _) | :pack(_, _)
+    }
 
   options = cli.read<Options>("poolmerge") catch e { return cli.report(e) }
   run(options.command) catch e {

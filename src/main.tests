@@ -91,17 +91,17 @@ test "a merge keeps every rule of the spec" (seed: u32) with scenarios {
   })
 }
 
+fn shown(value: model.Value, separator: Str) -> Text {
+  value.map(field => field.replace(`\`, `\\`).replace("\t", `\x09`)).join(separator)
+}
+
 test "pack keeps every rule of the spec" (seed: u32) with scenarios {
   with_tool(() => {
     var rng = random.new(seed)
     shape = model.random_shape(edit rng)
     records = model.random_records(edit rng, shape, 20)
     var text = listing.heading(model.registry_of(shape, []))
-    for record in records {
-      text.add(
-        record.map(field => field.replace(`\`, `\\`).replace("\t", `\x09`)).join("\t") + "\n"
-      )
-    }
+    for record in records { text.add(shown(record, "\t") + "\n") }
 
     write_file("listing", text)
     expect_the_rules("pack listing", shape, records, 1 + rng.below(8))
@@ -379,4 +379,60 @@ test "whatever fails, the output is whole or missing" with scenarios {
 
 test "two merges into one folder act as if one ran after the other" with scenarios {
   with_tool(() => check_concurrent("merge north -o out", "merge south -o out", busy: ["busy"]))
+}
+
+// ## The index
+
+test "where counts each entry's records in each file, in the pool's order" with scenarios {
+  with_tool(() => {
+    expect run_command("where t0 south ./north south") == CommandResult {
+      stdout: "Bath\t1\t./north\nYork\t2\tsouth\nYork\t1\t./north\nYork\t2\tsouth\n",
+    }
+
+    expect run_command("where t1 south north") == CommandResult {
+      stdout: "Elm\tBath\t1\tnorth\nElm\tYork\t1\tsouth\nOak\tYork\t1\tsouth\nOak\tYork\t1\tnorth\n",
+    }
+  })
+}
+
+test "where matches the model" (seed: u32) with scenarios {
+  with_tool(() => {
+    var rng = random.new(seed)
+    shape = model.random_shape(edit rng)
+    files = List.filled_by(3, _ => model.random_records(edit rng, shape, 8))
+    for i, records in files {
+      deleted = model.random_records(edit rng, shape, 3)
+      write_file("in{i}", format.encode(model.registry_of(shape, records, deleted)))
+    }
+
+    named = List.filled_by(1 + rng.below(4), _ => rng.below(files.size))
+    for pool in 0..shape.size {
+      result = run_command("where t{pool} {named.map(i => "in{i}").join(" ")}")
+      if not model.leads_to(shape, pool) {
+        expect result == refusal(2, "the records lead to no pool named t{pool}")
+        continue
+      }
+
+      var stdout = ""
+      for entry in model.needed(shape, files.flatten())[pool] {
+        for i in named {
+          count = files[i].count(record => model.entry_of(shape, pool, record) == entry)
+          if count > 0 { stdout.add("{shown(entry, "\t")}\t{count}\tin{i}\n") }
+        }
+      }
+
+      expect result == CommandResult { stdout }
+    }
+  })
+}
+
+test "where refuses the files that show does, before it looks for the pool" with scenarios {
+  with_tool(() => {
+    write_file("cut", file_of(north)[..40])
+    write_file("other", format.encode(model.registry_of([[], [0]], [])))
+    files = "north {each("cut", "other", "missing")}"
+    refused = run_command("show {files}")
+    expect refused.exit_code != 0 and refused.stdout == ""
+    expect run_command("where {each("t0", "rivers")} {files}") == refused
+  })
 }

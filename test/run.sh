@@ -33,6 +33,13 @@ expect_exit 0 "$PROGRAM" merge north/* south/* -o split --max-entries 3
 sort expected > sorted
 "$PROGRAM" show split/* | sort | diff sorted -
 
+# A file's name is escaped like a field, so a byte that isn't UTF-8 is left as it is.
+odd=$(printf 'a\tb\\c\n\377')
+printf 'pool towns\nrecords parcels towns\n1\tYork\n' > york
+"$PROGRAM" pack york -o "$odd"
+expect_exit 0 "$PROGRAM" where towns "$odd"/*
+printf 'York\t1\t%s\377/part-0001.pool\n' 'a\x09b\\c\x0a' | cmp - out
+
 expect_exit 3 "$PROGRAM" merge north/* -o all
 expect_text err 'already exists'
 
@@ -78,6 +85,8 @@ sort plots > sorted
 
 if [ -w /dev/full ]; then
   expect_exit 3 sh -c '"$PROGRAM" show one/* > /dev/full'
+  expect_text err 'the output is incomplete'
+  expect_exit 3 sh -c '"$PROGRAM" where plots one/* > /dev/full'
   expect_text err 'the output is incomplete'
 fi
 
