@@ -4,7 +4,7 @@
 // Then, of the entries that it holds, it takes the one with the fewest users still to be placed,
 // and brings those in too. So rare entries are finished in one file, and common ones are left for
 // last.
-import bitset { BitSet }
+import ./contents { Contents, Load }
 import ./graph { Graph, Node }
 
 // How many users in a row may fail to fit before a file stops following an entry. Without this, an
@@ -23,9 +23,6 @@ const look_ahead = 8
 pub type FileNumber = u32
 pub const nowhere: FileNumber = 0
 
-// For each pool of the graph, a number of entries.
-pub type Load = List<Int>
-
 pub data Placement { file_of: List<FileNumber>, loads: List<Load> }
 
 // The record needs more entries of one pool than a file may have.
@@ -40,16 +37,13 @@ type Entry {
 
 type Cutter {
   graph: read Graph,
-  limit: Int,
   entries: List<Entry>,
   users: List<Node>,
   file_of: List<FileNumber>,
   file: FileNumber = 1,
   steps_left: Int = 0,
-  load: Load,
-  frontier: List<Deque<Node>>,     // The file's entries, by the bit width of their `waiting`.
-  held: List<Node> = [],           // The file's entries, in the order they were added.
-  is_held: BitSet = BitSet.new(),  // This is asked most often, and bits stay in the cache.
+  contents: Contents,
+  frontier: List<Deque<Node>>,  // The file's entries, by the bit width of their `waiting`.
 }
 
 // Places these records, and any that are linked to them by shared entries. Others are left nowhere.
@@ -68,7 +62,7 @@ pub fn cut(graph: Graph, records: [u32], limit: Int) -> Placement fails RecordTo
     }
   }
 
-  loads.push(cutter.load)
+  loads.push(cutter.contents.load)
   Placement { file_of: cutter.file_of, loads }
 }
 
@@ -94,31 +88,20 @@ fn Cutter.new(graph: Graph, limit: Int) -> Cutter {
 
   Cutter {
     graph,
-    limit,
     entries,
     users,
     file_of: List.filled(graph.record_count(), nowhere),
-    load: List.filled(graph.pool_count(), 0),
+    contents: Contents.new(graph, limit),
     frontier: List.filled(Size.largest().bit_width() + 1, Deque<Node>()),
   }
 }
 
 // Returns the load of the file that it ends.
 fn Cutter.start_next_file(edit self) -> Load {
-  load = copy @load
-  @release_from(0)
+  load = copy @contents.load
+  @contents.release_from(0)
   @file += 1
   load
-}
-
-// Takes all but the first `kept` of its entries out of the current file.
-fn Cutter.release_from(edit self, kept: Size) {
-  for entry in @held[kept..] {
-    @is_held.remove(entry)
-    @load[@graph.pool_of[entry]] -= 1
-  }
-
-  @held.truncate(kept)
 }
 
 fn Cutter.next_in_frontier(edit self) -> Node? {
@@ -178,33 +161,18 @@ fn Cutter.visit(edit self, user: Node, edit misses: Int) -> Bool {
 // Puts a record in the current file, or returns false and changes nothing if it doesn't fit.
 fn Cutter.place(edit self, record: Int) -> Bool {
   node = @graph.entry_count() + record
-  held_before = @held.size
-  steps_before = @steps_left
-  if not @hold_needs(node) {
-    @release_from(held_before)
+  held_before = @contents.held.size
+  steps_before = @contents.steps
+  if not @contents.hold_needs(node) {
+    @steps_left -= @contents.steps - steps_before
+    @contents.release_from(held_before)
     return false
   }
 
-  @steps_left = steps_before + steps_earned * (steps_before - @steps_left)
+  @steps_left += steps_earned * (@contents.steps - steps_before)
   @file_of[record] = @file
   @finish(node)
-  for i in held_before..@held.size { @add_to_frontier(@held[i]) }
-  true
-}
-
-// Adds all that a node needs to the file. Returns false if a pool fills up.
-fn Cutter.hold_needs(edit self, node: Int) -> Bool {
-  for need in @graph.needs_of(node) {
-    @steps_left -= 1
-    if @is_held.has(need) { continue }
-    edit count = @load[@graph.pool_of[need]]
-    if count == @limit { return false }
-    count += 1
-    @is_held.add(need)
-    @held.push(need)
-    if not @hold_needs(need) { return false }
-  }
-
+  for i in held_before..@contents.held.size { @add_to_frontier(@contents.held[i]) }
   true
 }
 

@@ -5,7 +5,8 @@
 part proofs/split
 
 import parallel
-import ./cut { Load, Placement, RecordTooLarge }
+import ./contents { Load }
+import ./cut { Placement, RecordTooLarge }
 import ./fitting { fit_in_one_file }
 import ./graph { Graph }
 import ./groups { Groups }
