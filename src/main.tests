@@ -91,17 +91,13 @@ test "a merge keeps every rule of the spec" (seed: u32) with scenarios {
   })
 }
 
-fn shown(value: model.Value, separator: Str) -> Text {
-  value.map(field => field.replace(`\`, `\\`).replace("\t", `\x09`)).join(separator)
-}
-
 test "pack keeps every rule of the spec" (seed: u32) with scenarios {
   with_tool(() => {
     var rng = random.new(seed)
     shape = model.random_shape(edit rng)
     records = model.random_records(edit rng, shape, 20)
     var text = listing.heading(model.registry_of(shape, []))
-    for record in records { text.add(shown(record, "\t") + "\n") }
+    for record in records { text.add(model.shown(record, "\t") + "\n") }
 
     write_file("listing", text)
     expect_the_rules("pack listing", shape, records, 1 + rng.below(8))
@@ -417,7 +413,7 @@ test "where matches the model" (seed: u32) with scenarios {
       for entry in model.needed(shape, files.flatten())[pool] {
         for i in named {
           count = files[i].count(record => model.entry_of(shape, pool, record) == entry)
-          if count > 0 { stdout.add("{shown(entry, "\t")}\t{count}\tin{i}\n") }
+          if count > 0 { stdout.add("{model.shown(entry, "\t")}\t{count}\tin{i}\n") }
         }
       }
 

@@ -96,6 +96,11 @@ pub fn values(lines: [Str]) -> List<Value> {
   lines.map(line => line.split(',').map(field => "{field}"))
 }
 
+// Writes the fields as `show` does, for the texts that these tests use.
+pub fn shown(value: Value, separator: Str) -> Text {
+  value.map(field => field.replace(`\`, `\\`).replace("\t", `\x09`)).join(separator)
+}
+
 // Some pools may be named twice by one table, and some by none.
 pub fn random_shape(edit rng: Rng) -> Shape {
   var shape: Shape = [[]]

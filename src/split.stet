@@ -93,7 +93,7 @@ spec fn lists_each_once(files: [List<u32>], count: Int) -> Bool {
   count <= 1 << 32 and every record: u32 { copies(files, record) == Int(record < count) }
 }
 
-fn rows_by_file(file_of: [cut.FileNumber], file_count: Size) -> List<List<u32>> {
+pub fn rows_by_file(file_of: [cut.FileNumber], file_count: Size) -> List<List<u32>> {
   claim lists_each_once(result, file_of.size)
 
   var files = List.filled(file_count, List<u32>())
