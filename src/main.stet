@@ -4,6 +4,7 @@ import cores
 import file_trees
 import io
 import system
+import ./atlas { LargeEntry }
 import ./audit { Fingerprint }
 import ./format
 import ./index { Index }
@@ -69,11 +70,17 @@ type Files = List<cli.File> where it.size > 0
 data Output {
   out: cli.File,                    // the folder to create
   max_entries: PoolLimit = 65_536,  // the most entries that a pool of one file may have
+  keep_together: Text?,             // keep the records of each of this pool's entries in one part
 }
 
 Options is cli.Cli { command as "COMMAND" }
 Command is cli.Cli { locate as "where" }
-Output is cli.Cli { out as "-o --out FOLDER", max_entries as "--max-entries N" }
+
+Output is cli.Cli {
+  out as "-o --out FOLDER",
+  max_entries as "--max-entries N",
+  keep_together as "--keep-together POOL"
+}
 
 table Trouble  | exit_code: u8 {
   bad_input    | 1
@@ -193,7 +200,8 @@ fn write_out(take inputs: List<Registry>, expected: Fingerprint, target: Output)
   proved require are_good_inputs(inputs)
 
   check_row_count(inputs)
-  parts = output.make_parts(inputs, target.max_entries) catch e {
+  route = target.keep_together.map(pool => route_to(pool, inputs[0]))
+  (parts, large_entries) = output.make_parts(inputs, target.max_entries, route) catch e {
     message = "record {e.record + 1} alone needs more entries than --max-entries allows"
     fail Failure { trouble: :bad_input, message }
   }
@@ -203,6 +211,14 @@ fn write_out(take inputs: List<Registry>, expected: Fingerprint, target: Output)
   }
 
   save(parts, target.out.path())
+  for entry in large_entries { report_large(entry) }
+}
+
+// A log would shorten the fields, or escape them otherwise than `show`, which leaves no tab in one.
+// The output is saved by now, so the run has succeeded even if this can't be written.
+fn report_large(entry: LargeEntry) {
+  start = "poolmerge: too large for one part, so in parts {entry.first_file} to {entry.last_file}: "
+  _ = Stderr.write(concat([start, entry.fields.replace("\t", ", "), "\n"]))
 }
 
 // Rows are numbered with four bytes while they're merged and split.

@@ -53,10 +53,53 @@ fn read_parts(folder: Str) -> List<Registry> {
   parts
 }
 
-// Runs a command whose inputs have these records, and checks its output against the spec.
+// Runs a command whose inputs have these records, and checks its output against the spec. It's run
+// again with each pool kept together.
 fn expect_the_rules(command: Str, shape: model.Shape, all: [model.Value], limit: Int) {
-  result = run_command("{command} -o out --max-entries {limit}")
-  parts = read_parts("out")
+  limited = "{command} --max-entries {limit}"
+  expect_output(run_command("{limited} -o out"), read_parts("out"), shape, all, limit, "")
+  for pool in 0..shape.size {
+    result = run_command("{limited} -o by{pool} --keep-together t{pool}")
+    parts = read_parts("by{pool}")
+    if model.leads_to(shape, pool) {
+      expect_output(result, parts, shape, all, limit, expect_together(pool, parts, shape, limit))
+    } else {
+      expect result == refusal(2, "the records lead to no pool named t{pool}") and parts.is_empty()
+    }
+  }
+}
+
+// Checks that only an entry that's too large is in several parts, and returns the lines for those.
+fn expect_together(pool: Int, parts: [Registry], shape: model.Shape, limit: Int) -> Text {
+  held = parts.map(part => model.records_of(part))
+  var lines = ""
+  for entry in model.needed(shape, held.flatten())[pool] {
+    own = held.map(
+      records => records.filter(record => model.entry_of(shape, pool, record) == entry)
+    )
+    first = own.find_where(records => not records.is_empty()) else continue
+    last = own.find_last_where(records => not records.is_empty()) else panic("there's a first")
+    expect (first == last) == model.fits(shape, own.flatten(), limit)
+    if first < last {
+      lines.add(too_large(first + 1, last + 1, model.shown(entry, ", ")))
+    }
+  }
+
+  lines
+}
+
+fn too_large(first: Int, last: Int, fields: Str) -> Text {
+  "poolmerge: too large for one part, so in parts {first} to {last}: {fields}\n"
+}
+
+fn expect_output(
+  result: CommandResult,
+  parts: [Registry],
+  shape: model.Shape,
+  all: [model.Value],
+  limit: Int,
+  stderr: Str,
+) {
   if all.any(record => not model.fits(shape, [record], limit)) {
     expect result.exit_code == 1 and result.stderr.contains("alone needs") and parts.is_empty()
     number = result.stderr.words().get(2)?.to_int() else panic("it names a record")
@@ -64,7 +107,7 @@ fn expect_the_rules(command: Str, shape: model.Shape, all: [model.Value], limit:
     return
   }
 
-  expect result == CommandResult {}
+  expect result == CommandResult { stderr }
   expect parts.flat_map(part => model.records_of(part)).sorted() == all.sorted()
   expect (parts.size == 1) == model.fits(shape, all, limit)
   for part in parts {
@@ -124,7 +167,7 @@ test "a record that's too large is numbered from 1, through all the inputs" with
     corners: model.Shape = [[], [0, 0]]
     write_file("a", format.encode(model.registry_of(corners, model.values(["1,x,x", "2,y,y"]))))
     write_file("b", format.encode(model.registry_of(corners, model.values(["3,x,y", "4,z,z"]))))
-    expect run_command("merge a b -o out --max-entries 1")
+    expect run_command("merge a b -o out --max-entries 1{each("", " --keep-together t0")}")
       == refusal(1, "record 3 alone needs more entries than --max-entries allows")
   })
 }
@@ -370,7 +413,8 @@ test "a folder that's made at any moment of a run isn't replaced" with scenarios
 }
 
 test "whatever fails, the output is whole or missing" with scenarios {
-  with_tool(() => check_all_or_nothing("merge north south -o out --max-entries 2"))
+  option = each("", " --keep-together t0")
+  with_tool(() => check_all_or_nothing("merge north south -o out --max-entries 2{option}"))
 }
 
 test "two merges into one folder act as if one ran after the other" with scenarios {
@@ -430,5 +474,108 @@ test "where refuses the files that show does, before it looks for the pool" with
     refused = run_command("show {files}")
     expect refused.exit_code != 0 and refused.stdout == ""
     expect run_command("where {each("t0", "rivers")} {files}") == refused
+  })
+}
+
+// ## Keeping together
+
+fn listing_of(heading: [Str], records: [Str]) -> Text {
+  "{heading.join("\n")}\n{records.join("\n").replace(",", "\t")}\n"
+}
+
+const ten_parcels: [Str] = [
+  "P-1,High Street,York,private,house",
+  "P-2,Fen Road,Ely,private,house",
+  "P-3,Briggate,Leeds,private,shop",
+  "P-4,Mill Lane,Bath,state,shop",
+  "P-5,Kirkgate,Leeds,church,inn",
+  "P-6,Quay,Hull,state,dock",
+  "P-7,Fen Road,Ely,private,barn",
+  "P-8,Briggate,Leeds,private,bank",
+  "P-9,Mill Lane,Bath,private,house",
+  "P-10,Kirkgate,Leeds,church,mill",
+]
+
+test "towns are kept together in order, and where says which part has each" with scenarios {
+  with_tool(() => {
+    write_file("all.txt", listing_of(north_heading, ten_parcels))
+    options = "--max-entries 3 --keep-together towns"
+    expect run_command("pack all.txt -o out {options}")
+      == CommandResult { stderr: "poolmerge: too large for one part, so in parts 3 to 4: Leeds\n" }
+
+    parts = List.filled_by(5, i => "out/part-000{i + 1}.pool")
+    lines = [
+      "Bath\t2\t{parts[0]}\n",
+      "Ely\t2\t{parts[0]}\n",
+      "Hull\t1\t{parts[1]}\n",
+      "Leeds\t2\t{parts[3]}\n",
+      "Leeds\t2\t{parts[2]}\n",
+      "York\t1\t{parts[4]}\n",
+    ]
+
+    expect run_command("where towns {parts.reversed().join(" ")}")
+      == CommandResult { stdout: lines.join("") }
+
+    expect run_command("merge {parts[4]} {parts[0]} {parts[1]} -o again {options}")
+      == CommandResult {}
+    expect run_command("show again/part-0001.pool again/part-0002.pool") == CommandResult {
+      stdout: listing_of(north_heading, [2, 4, 7, 9, 1, 6].map(number => ten_parcels[number - 1])),
+    }
+
+    expect run_command("merge {parts[0]} -o third --keep-together parcels")
+      == refusal(2, "the records lead to no pool named parcels")
+
+    // Nothing is said of parts that weren't saved.
+    expect run_command("pack all.txt -o out {options}") == refusal(3, "out: it already exists")
+  })
+}
+
+const owned_heading: [Str] = [
+  "pool towns",
+  "pool streets towns",
+  "pool owners streets",
+  "records parcels streets owners",
+]
+
+test "a parcel belongs to its own street, and not to its owner's" with scenarios {
+  with_tool(() => {
+    write_file("owned.txt", listing_of(owned_heading, [
+      "A-1,Mill Lane,York,Abbey Trust,High Street,Bath",
+      "A-2,High Street,York,Crown,Mall,London",
+      "A-3,High Street,Bath,Abbey Trust,High Street,Bath",
+      "A-4,Mill Lane,York,Abbey Trust,High Street,Bath",
+    ]))
+
+    expect run_command("pack owned.txt -o out --max-entries 3 --keep-together streets")
+      == CommandResult {}
+    expect run_command("where streets out/part-0001.pool out/part-0002.pool").stdout.lines() == [
+      "High Street\tBath\t1\tout/part-0001.pool",
+      "High Street\tYork\t1\tout/part-0001.pool",
+      "Mill Lane\tYork\t2\tout/part-0002.pool",
+    ]
+  })
+}
+
+test "a record that's too large keeps its number when towns are kept together" with scenarios {
+  with_tool(() => {
+    write_file("owned.txt", listing_of(owned_heading, [
+      "B-1,Mill Lane,York,Mill Trust,Mill Lane,York",
+      "B-2,Quay,Hull,Port Trust,Quay,Hull",
+      "B-3,Mill Lane,York,Port Trust,Quay,Hull",
+    ]))
+
+    expect run_command("pack owned.txt -o out --max-entries 1 --keep-together towns")
+      == refusal(1, "record 3 alone needs more entries than --max-entries allows")
+  })
+}
+
+test "a wrong pool is refused after a bad input, and before an output that exists" with scenarios {
+  with_tool(() => {
+    write_file("cut", "records r")
+    write_file("empty", "records r\n")
+    expect run_command("{each("pack", "merge")} cut -o out --keep-together rivers").exit_code == 1
+    expect run_command("pack empty -o {each("out", "north")} --keep-together rivers")
+      == refusal(2, "the records lead to no pool named rivers")
+    expect read_parts("out").is_empty()
   })
 }

@@ -1,10 +1,12 @@
 // Makes the bytes of the output files from the inputs.
 import parallel
+import ./atlas { Atlas, LargeEntry }
 import ./cut { RecordTooLarge }
 import ./fitting { fit_in_one_file }
 import ./format { file_bytes, has_valid_layout, is_valid }
 import ./meaning { all_records, are_alike, is_tidy, is_within_limit, records_of, tables_of }
 import ./merge { can_merge }
+import ./routes { Route }
 import ./split
 import ./tables { Registry }
 
@@ -48,12 +50,16 @@ pub spec fn are_good_inputs(inputs: [Registry]) -> Bool {
   inputs.size > 0 and can_merge(inputs, inputs[0]) and has_valid_layout(tables_of(inputs[0]))
 }
 
-pub fn make_parts(take inputs: List<Registry>, limit: PoolLimit) -> List<List<u8>>
-    fails RecordTooLarge {
+// With a route, the records that belong to one entry are kept together.
+pub fn make_parts(
+  take inputs: List<Registry>,
+  limit: PoolLimit,
+  route: Route?,
+) -> (List<List<u8>>, List<LargeEntry>) fails RecordTooLarge {
   spec records = all_records(old inputs)
   spec layout = tables_of((old inputs)[0])
   proved require are_good_inputs(inputs)
-  claim if succeeds { is_output(result, old inputs, limit) }
+  claim if succeeds { is_output(result.0, old inputs, limit) }
 
   // It refuses only for a record that no file could hold.
   claim if fails problem {
@@ -62,12 +68,16 @@ pub fn make_parts(take inputs: List<Registry>, limit: PoolLimit) -> List<List<u8
 
   merged = merge.merge(inputs)
   proof fitting.alike_layouts_fit_alike(tables_of(merged), layout, limit)
-  files = split.split(merged, limit)
+  Atlas { files, large_entries } = match route {
+    some(given) => atlas.divide(merged, given, limit)
+    none => Atlas { files: split.split(merged, limit) }
+  }
+
   prove every file in files {
     are_alike(tables_of(file), layout) and has_valid_layout(tables_of(file))
   } by {
     format.alike_layout_is_valid(tables_of(file), layout)
   }
 
-  parallel.map(files, file => format.encode(file))
+  (parallel.map(files, file => format.encode(file)), large_entries)
 }

@@ -40,6 +40,13 @@ printf 'pool towns\nrecords parcels towns\n1\tYork\n' > york
 expect_exit 0 "$PROGRAM" where towns "$odd"/*
 printf 'York\t1\t%s\377/part-0001.pool\n' 'a\x09b\\c\x0a' | cmp - out
 
+# An entry that's too large is named in full, with just the bytes that show would print.
+street=$(printf '%02000d\377\302\205\342\200\256%s' 0 '\x09\\')
+printf 'pool towns\npool streets towns\npool plots\nrecords parcels streets plots\n' > long
+printf '%s\t%s\tYork\t%s\n' 1 "$street" a 2 "$street" b >> long
+expect_exit 0 "$PROGRAM" pack long -o named --max-entries 1 --keep-together streets
+printf 'poolmerge: too large for one part, so in parts 1 to 2: %s, York\n' "$street" | cmp - err
+
 expect_exit 3 "$PROGRAM" merge north/* -o all
 expect_text err 'already exists'
 
@@ -84,6 +91,7 @@ sort plots > sorted
 "$PROGRAM" show one/* | sort | diff sorted -
 
 if [ -w /dev/full ]; then
+  "$PROGRAM" pack long -o unheard --max-entries 1 --keep-together streets 2> /dev/full
   expect_exit 3 sh -c '"$PROGRAM" show one/* > /dev/full'
   expect_text err 'the output is incomplete'
   expect_exit 3 sh -c '"$PROGRAM" where plots one/* > /dev/full'
