@@ -3,6 +3,7 @@
 
 The files are written and read here, from the description of the format, with none of its code.
 """
+import filecmp
 import glob
 import os
 import random
@@ -70,12 +71,12 @@ def read(path):
     return tables
 
 
-def merge(name, districts):
+def merge(name, districts, *options):
     """Checks the rules of the spec, and returns how many entries each output's pools have."""
     inputs = [f"{name}-{i}.pool" for i in range(len(districts))]
     for path, records in zip(inputs, districts):
         write(path, records)
-    return run(name, ["merge", *inputs], [record for records in districts for record in records])
+    return run(name, ["merge", *inputs, *options], [record for records in districts for record in records])
 
 
 def fields(value):
@@ -158,7 +159,42 @@ def test_districts():
     assert len(sizes) == 3 and sum(pools[1] for pools in sizes) < 2 * 3000, sizes
 
 
+def check_index(name, pool, entry_of):
+    """Compares `where` with the parts themselves, and returns each entry's parts, numbered from 1."""
+    paths = sorted(glob.glob(f"{name}/*"))
+    counts = Counter((entry_of(record), i) for i, path in enumerate(paths) for record in read(path)[-1])
+    lines, parts = [], {}
+    for (entry, i), count in sorted(counts.items()):
+        lines.append(b"\t".join([*fields(entry), b"%d" % count, paths[i].encode()]) + b"\n")
+        parts.setdefault(entry, []).append(i + 1)
+    assert subprocess.check_output([os.environ["PROGRAM"], "where", pool, *paths]) == b"".join(lines)
+    return list(parts.values())
+
+
+def test_keeping_together():
+    # Each parcel has its own description. The first two towns exactly fill a part, the fourth is one
+    # too large for a part, and the last would fit in the room that it leaves.
+    towns = [town for town, size in enumerate([LIMIT - 9, 9, 1, LIMIT + 1, 5]) for _ in range(size)]
+    random.Random(3).shuffle(towns)
+    records = [parcel(n, town * 500 + n % 500, n) for n, town in enumerate(towns)]
+    districts = [records[i::3] for i in range(3)]
+    merge("atlas", districts, "--keep-together", "towns")
+    assert check_index("atlas", "towns", lambda record: record[1][1]) == [[1], [1], [2], [3, 4], [5]]
+
+    # That town's parts are those that it would get alone.
+    merge("alone", [[record for record in each if record[1][1] == (b"Town 3",)] for each in districts])
+    assert filecmp.cmp("alone/part-0001.pool", "atlas/part-0003.pool", shallow=False)
+    assert filecmp.cmp("alone/part-0002.pool", "atlas/part-0004.pool", shallow=False)
+
+    # The pool that's kept together has more entries than two bytes can number.
+    merge("plots", districts, "--keep-together", "descriptions")
+    assert check_index("plots", "descriptions", lambda record: record[3]) == [
+        [n // LIMIT + 1] for n in range(len(records))
+    ]
+
+
 if __name__ == "__main__":
     test_the_limit()
     test_shuffled_regions()
     test_districts()
+    test_keeping_together()

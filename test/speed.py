@@ -2,7 +2,9 @@
 """Checks that a split by the built program, $PROGRAM, takes time in proportion to its input.
 
 It's compared with packing the same records into one file, so the machine's speed doesn't matter.
+For a large pool, `where` and `--keep-together` are compared with a plain merge.
 """
+import glob
 import math
 import os
 import random
@@ -11,11 +13,15 @@ import shutil
 import subprocess
 
 
-def cpu_seconds(*options):
+def time_command(*arguments):
     before = resource.getrusage(resource.RUSAGE_CHILDREN).ru_utime
-    subprocess.run([os.environ["PROGRAM"], "pack", "listing", "-o", "out", *options], check=True)
-    shutil.rmtree("out")
+    subprocess.run([os.environ["PROGRAM"], *arguments], check=True, capture_output=True)
+    shutil.rmtree("out", ignore_errors=True)
     return resource.getrusage(resource.RUSAGE_CHILDREN).ru_utime - before
+
+
+def cpu_seconds(*options):
+    return time_command("pack", "listing", "-o", "out", *options)
 
 
 def check_split(rng, tables, limit):
@@ -34,6 +40,8 @@ def check_split(rng, tables, limit):
     whole = max(cpu_seconds(), 0.05)
     split = cpu_seconds("--max-entries", str(limit))
     assert split < 30 * whole, f"{tables}, limit {limit}: {split:.2f} s, and {whole:.2f} s unsplit"
+    kept = cpu_seconds("--max-entries", str(limit), "--keep-together", "t0")
+    assert kept < 30 * whole, f"{tables}, limit {limit}: {kept:.2f} s by t0, and {whole:.2f} s unsplit"
 
 
 def test_wide_records():
@@ -52,6 +60,22 @@ def test_any_layout():
         check_split(rng, list(zip((min(size, 65536) for size in sizes), [0, *widths])), limit)
 
 
+def test_a_million_entries():
+    rng = random.Random(3)
+    with open("listing", "w") as file:
+        file.write("pool towns\npool descriptions\nrecords parcels towns descriptions\n")
+        file.writelines(f"{n}\t{rng.randrange(200)}\t{rng.getrandbits(40)}\n" for n in range(1_000_000))
+    time_command("pack", "listing", "-o", "districts")
+    files = glob.glob("districts/*")
+
+    plain = max(time_command("merge", *files, "-o", "out"), 0.05)
+    for pool in ["towns", "descriptions"]:
+        for command in [["merge", "-o", "out", "--keep-together", pool], ["where", pool]]:
+            taken = time_command(*command, *files)
+            assert taken < 5 * plain, f"{command}: {taken:.2f} s, and {plain:.2f} s for a plain merge"
+
+
 if __name__ == "__main__":
     test_wide_records()
     test_any_layout()
+    test_a_million_entries()
