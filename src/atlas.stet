@@ -2,16 +2,22 @@
 //
 // A volume is a run of entries whose records fit in one file together, or a single entry whose
 // records don't. Each volume is then split as if it were the whole input.
+part proofs/atlas
+
 import parallel
 import ./contents { Contents }
 import ./cut { RecordTooLarge }
+import ./fitting { fit_in_one_file }
 import ./graph { Graph }
 import ./listing
-import ./meaning { is_sound, is_tidy }
+import ./meaning {
+  Value, all_records, are_alike, is_sound, is_tidy, is_within_limit, records_at, records_of,
+  tables_of,
+}
 import ./prune
 import ./routes { Members, Route }
 import ./split
-import ./tables { Registry }
+import ./tables { Registry, Table }
 
 // An entry that's too large for one file, with its fields as `show` writes them. Files are numbered
 // from 1.
@@ -19,11 +25,35 @@ pub data LargeEntry { fields: List<u8>, first_file: Int, last_file: Int }
 
 pub data Atlas { files: List<Registry>, large_entries: List<LargeEntry> = [] }
 
-type Volume = files(List<Registry>) | refused(record: Size)
+// A volume has no files if one of its records is refused.
+data Volume { files: List<Registry> = [], refused: Size? = none }
+
+// Each record is in exactly one file, and resolves there to the same value as before. Each pool is
+// sorted, is within the limit, and has no duplicate or unused entry.
+spec fn are_parts_of(files: [Registry], records: [Value], layout: [Table], limit: Int) -> Bool {
+  is_permutation(all_records(files), records) and every file in files {
+    is_tidy(file) and is_within_limit(file, limit) and are_alike(tables_of(file), layout)
+  }
+}
+
+spec fn is_too_large(record: Size, records: [Value], layout: [Table], limit: Int) -> Bool {
+  record < records.size and not fit_in_one_file([records[record]], layout, limit)
+}
 
 pub fn divide(take registry: Registry, route: Route, limit: Int) -> Atlas fails RecordTooLarge {
+  spec records = records_of(old registry)
+  spec layout = tables_of(old registry)
   proved require is_tidy(registry)
 
+  // The rules of a plain split hold here too.
+  claim if succeeds { are_parts_of(result.files, records, layout, limit) }
+  claim if fit_in_one_file(records, layout, limit) {
+    succeeds and result.files.size == 1 and records_of(result.files[0]) == records
+  }
+
+  claim if fails problem { is_too_large(problem.record, records, layout, limit) }
+
+  proof fitting.tidy_is_smallest(registry, tables_of(registry), limit)
   if registry.is_within(limit) { return Atlas { files: [registry] } }
 
   entry_of = route.entries(registry)
@@ -32,33 +62,19 @@ pub fn divide(take registry: Registry, route: Route, limit: Int) -> Atlas fails 
   volumes = parallel.map(rows, some_rows => split_volume(registry, some_rows, limit))
 
   // As without a route, it's the first in the inputs that's refused, whichever volume has it.
-  refused = volumes.filter_map(volume => if volume is :refused(record) { record } else { none })
-  if refused.min() is some(record) { fail RecordTooLarge { record } }
+  if first_refused(volumes) is some(record) { fail RecordTooLarge { record } }
 
-  var atlas = Atlas { files: [] }
-  for at, volume in take volumes {
-    :files(files) = take volume else panic("none was refused")
-    if files.size > 1 {
-      entry = entry_of[rows[at][0]]
-      var fields = List<u8>()
-      listing.write_row(
-        registry.pools[route.pool],
-        entry,
-        registry.pools,
-        text => fields.extend(text),
-      )
-      before = atlas.files.size
-      atlas.large_entries.push(LargeEntry {
-        fields,
-        first_file: before + 1,
-        last_file: before + files.size,
-      })
-    }
-
-    atlas.files.append(files)
+  var large_entries = List<LargeEntry>(), last_file = 0
+  for at, volume in volumes {
+    first_file = last_file + 1
+    last_file += volume.files.size
+    if volume.files.size == 1 { continue }
+    fields = fields_of(registry, route.pool, entry_of[rows[at][0]])
+    large_entries.push(LargeEntry { fields, first_file, last_file })
   }
 
-  atlas
+  proof volumes_have_every_record(registry, rows, volumes, limit)
+  Atlas { files: all_files(volumes), large_entries }
 }
 
 // Returns the volume of each entry that has records, numbered from 1, and how many there are. Some
@@ -93,8 +109,47 @@ fn hold_records(edit contents: Contents, graph: Graph, rows: [u32]) -> Bool {
 
 fn split_volume(registry: Registry, rows: [u32], limit: Int) -> Volume {
   proved require is_sound(registry)
+  claim match result.refused {
+    some(record) => is_too_large(record, records_of(registry), tables_of(registry), limit)
+    none => are_parts_of(result.files, records_at(registry, rows), tables_of(registry), limit)
+  }
 
-  :files(split.split(prune.extract(registry, rows), limit) catch problem {
-    return :refused(rows[problem.record])
-  })
+  alone = prune.extract(registry, rows)
+  proof fitting.alike_layouts_fit_alike(tables_of(alone), tables_of(registry), limit)
+  files = split.split(alone, limit) catch problem {
+    return Volume { refused: rows[problem.record] }
+  }
+
+  Volume { files }
+}
+
+fn first_refused(volumes: [Volume]) -> Size? {
+  claim if result is none {
+    every volume in volumes { volume.refused is none }
+  }
+
+  claim if result is not none {
+    any volume in volumes { volume.refused == result }
+  }
+
+  volumes.filter_map(volume => volume.refused).min()
+}
+
+fn fields_of(registry: Registry, pool: Size, entry: u32) -> List<u8> {
+  var fields = List<u8>()
+  listing.write_row(registry.pools[pool], entry, registry.pools, text => fields.extend(text))
+  fields
+}
+
+fn all_files(take volumes: List<Volume>) -> List<Registry> {
+  claim identical(result, (old volumes).flat_map(files_of))
+
+  var files = List<Registry>()
+  for at, volume in take volumes {
+    invariant identical(files, (old volumes)[..at].flat_map(files_of))
+
+    files.append(volume.files)
+  }
+
+  files
 }

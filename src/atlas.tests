@@ -1,7 +1,7 @@
 import random
-import ./model { Shape, Value, fits }
+import ./model { Shape, fits }
 
-fn divide_by(pool: Int, shape: Shape, records: [Value], limit: Int) -> Atlas {
+fn divide_by(pool: Int, shape: Shape, records: [model.Value], limit: Int) -> Atlas {
   registry = model.registry_of(shape, records)
   divide(registry, routes.find(registry, "t{pool}") else panic("there's a route"), limit)
 }
@@ -36,10 +36,12 @@ test "of the records that are too large alone, the first in the inputs is refuse
 fn expected_atlas(
   pool: Int,
   shape: Shape,
-  records: [Value],
+  records: [model.Value],
   limit: Int,
-) -> (List<List<Value>>, List<(Value, Int, Int)>) {
-  var files = List<List<Value>>(), large = List<(Value, Int, Int)>(), current = List<Value>()
+) -> (List<List<model.Value>>, List<(model.Value, Int, Int)>) {
+  var files = List<List<model.Value>>()
+  var large = List<(model.Value, Int, Int)>()
+  var current = List<model.Value>()
   for entry in Set.of(records.map(record => model.entry_of(shape, pool, record))).keys().sorted() {
     own = records_of_entries(pool, shape, records, [entry])
     joined = records_of_entries(pool, shape, records, current + [entry])
@@ -60,7 +62,12 @@ fn expected_atlas(
   (files, large)
 }
 
-fn records_of_entries(pool: Int, shape: Shape, records: [Value], entries: [Value]) -> List<Value> {
+fn records_of_entries(
+  pool: Int,
+  shape: Shape,
+  records: [model.Value],
+  entries: [model.Value],
+) -> List<model.Value> {
   records.filter(record => entries.has(model.entry_of(shape, pool, record)))
 }
 

@@ -2,7 +2,8 @@
 //
 // A record may lead to a pool in several ways, as by its street and by its owner's address. Only
 // the first counts, in the order that `show` prints its fields.
-import ./tables { Registry, Table }
+import ./meaning { is_sound }
+import ./tables { Registry, Table, is_rectangular }
 
 // The column to follow in the records, then in the pool that it refers to, and so on up to `pool`.
 pub data Route { pool: Size, columns: List<Size> }
@@ -29,11 +30,16 @@ fn first_way(table: Table, ways: [List<Size>?]) -> List<Size>? {
 
 // Returns the index of each record's entry.
 pub fn Route.entries(self, registry: Registry) -> List<u32> {
+  proved require is_sound(registry)
+  claim result.size == registry.records.size()
+
   entries_from(registry.records, registry.pools, @columns)
 }
 
 // The depth is at most the number of pools.
 fn entries_from(table: Table, pools: [Table], columns: [Size]) -> List<u32> {
+  claim if is_rectangular(table) { result.size == table.size() }
+
   column = table.columns[columns[0]]
   if columns.size == 1 { return column.indexes }
   entries = entries_from(pools[column.pool], pools, columns[1..])

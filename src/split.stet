@@ -89,7 +89,7 @@ spec fn copies(files: [List<u32>], record: Int) -> Int {
   files.sum(rows => rows.count(row => row == record))
 }
 
-spec fn lists_each_once(files: [List<u32>], count: Int) -> Bool {
+pub spec fn lists_each_once(files: [List<u32>], count: Int) -> Bool {
   count <= 1 << 32 and every record: u32 { copies(files, record) == Int(record < count) }
 }
 

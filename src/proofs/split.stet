@@ -23,6 +23,14 @@ proof fn each_record_is_in_one_file(registry: Registry, rows: [List<u32>], files
   require every i, file in files { records_of(file) == records_at(registry, rows[i]) }
   claim is_permutation(all_records(files), records_of(registry))
 
+  each_record_is_listed_once(registry, rows)
+  flat_map_same(files, records_of, rows, each => records_at(registry, each))
+}
+
+pub proof fn each_record_is_listed_once(registry: Registry, rows: [List<u32>]) {
+  require lists_each_once(rows, registry.records.size())
+  claim is_permutation(rows.flat_map(each => records_at(registry, each)), records_of(registry))
+
   listed = rows.flat_map(each => each)
   in_order = rows_below(registry.records.size())
   prove every row: u32 { listed.count_of(row) == in_order.count_of(row) } by {
@@ -30,7 +38,6 @@ proof fn each_record_is_in_one_file(registry: Registry, rows: [List<u32>], files
   }
 
   prove is_permutation(listed, in_order)
-  flat_map_same(files, records_of, rows, each => records_at(registry, each))
   values_are_joined(registry, rows)
   prove records_at(registry, in_order) == records_of(registry)
 }
