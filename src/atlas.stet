@@ -40,10 +40,31 @@ spec fn is_too_large(record: Size, records: [Value], layout: [Table], limit: Int
   record < records.size and not fit_in_one_file([records[record]], layout, limit)
 }
 
+// If the records that belong to an entry fit in one file, no two files have any of them.
+pub spec fn keeps_together(
+  files: [Registry],
+  route: Route,
+  records: [Value],
+  layout: [Table],
+  limit: Int,
+) -> Bool {
+  every entry: Value {
+    if fit_in_one_file(records.filter(record => route.entry_of(record) == entry), layout, limit) {
+      files_with(entry, route, files) <= 1
+    }
+  }
+}
+
+spec fn files_with(entry: Value, route: Route, files: [Registry]) -> Int {
+  files.count(file => any record in records_of(file) { route.entry_of(record) == entry })
+}
+
 pub fn divide(take registry: Registry, route: Route, limit: Int) -> Atlas fails RecordTooLarge {
   spec records = records_of(old registry)
   spec layout = tables_of(old registry)
   proved require is_tidy(registry)
+
+  claim if succeeds { keeps_together(result.files, route, records, layout, limit) }
 
   // The rules of a plain split hold here too.
   claim if succeeds { are_parts_of(result.files, records, layout, limit) }
@@ -64,6 +85,10 @@ pub fn divide(take registry: Registry, route: Route, limit: Int) -> Atlas fails 
   // As without a route, it's the first in the inputs that's refused, whichever volume has it.
   if first_refused(volumes) is some(record) { fail RecordTooLarge { record } }
 
+  if not only_lone_entries_are_split(volumes, rows, entry_of) {
+    panic("a volume was given too many entries")
+  }
+
   var large_entries = List<LargeEntry>(), last_file = 0
   for at, volume in volumes {
     first_file = last_file + 1
@@ -74,6 +99,7 @@ pub fn divide(take registry: Registry, route: Route, limit: Int) -> Atlas fails 
   }
 
   proof volumes_have_every_record(registry, rows, volumes, limit)
+  proof volumes_keep_together(registry, route, entry_of, volume_of, rows, volumes, limit)
   Atlas { files: all_files(volumes), large_entries }
 }
 
@@ -114,6 +140,10 @@ fn split_volume(registry: Registry, rows: [u32], limit: Int) -> Volume {
     none => are_parts_of(result.files, records_at(registry, rows), tables_of(registry), limit)
   }
 
+  claim if fit_in_one_file(records_at(registry, rows), tables_of(registry), limit) {
+    result.files.size == 1
+  }
+
   alone = prune.extract(registry, rows)
   proof fitting.alike_layouts_fit_alike(tables_of(alone), tables_of(registry), limit)
   files = split.split(alone, limit) catch problem {
@@ -133,6 +163,17 @@ fn first_refused(volumes: [Volume]) -> Size? {
   }
 
   volumes.filter_map(volume => volume.refused).min()
+}
+
+// `plan` only proposes. This checks it against the files that each volume really needed.
+fn only_lone_entries_are_split(volumes: [Volume], rows: [List<u32>], entry_of: [u32]) -> Bool {
+  for at, volume in volumes {
+    if volume.files.size > 1 and rows[at].any(row => entry_of[row] != entry_of[rows[at][0]]) {
+      return false
+    }
+  }
+
+  true
 }
 
 fn fields_of(registry: Registry, pool: Size, entry: u32) -> List<u8> {

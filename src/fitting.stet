@@ -26,6 +26,11 @@ pub proof fn alike_layouts_fit_alike(a: [Table], b: [Table], limit: Int) {
   }
 }
 
+pub proof fn fewer_records_fit(fewer: [Value], records: [Value], layout: [Table], limit: Int) {
+  require fit_in_one_file(records, layout, limit), every record in fewer { records.has(record) }
+  claim fit_in_one_file(fewer, layout, limit)
+}
+
 // No other registry of the same records has a smaller pool than a tidy one.
 pub proof fn tidy_is_smallest(tidy: Registry, layout: [Table], limit: Int) {
   require is_tidy(tidy), are_alike(tables_of(tidy), layout)

@@ -18,10 +18,8 @@ import ./tables { Registry }
 claim before save(parts, folder) {
   any cli.read<Options>(_, _, _, _, _) returned options {
     match options.command {
-      :merge(files, target) =>
-        folder == target.out.path() and is_merge_of(parts, files, target.max_entries)
-      :pack(file, target) =>
-        folder == target.out.path() and is_pack_of(parts, file, target.max_entries)
+      :merge(files, target) => folder == target.out.path() and is_merge_of(parts, files, target)
+      :pack(file, target) => folder == target.out.path() and is_pack_of(parts, file, target)
       :show(_) | :locate(_, _) => false
     }
   }
@@ -31,28 +29,41 @@ claim before save(parts, folder) {
 claim never uses files except [io.read, save]
 
 // The parts keep the rules of the spec for what these files hold, and passed the audit against it.
-spec fn is_merge_of(parts: [List<u8>], files: [cli.File], limit: Int) -> Bool {
+spec fn is_merge_of(parts: [List<u8>], files: [cli.File], target: Output) -> Bool {
   any load_all(named) returned inputs {
     named == files
-      and is_output(parts, inputs, limit)
+      and is_asked_for(parts, inputs, target)
       and any audit.fingerprint(of) returned expected {
-        of == inputs and audit.passes(parts, expected, limit) returned true
+        of == inputs and audit.passes(parts, expected, target.max_entries) returned true
       }
   }
 }
 
 // The listing doesn't stop inside a line. The parts keep the rules for what was packed, and passed
 // the audit against the listing's text.
-spec fn is_pack_of(parts: [List<u8>], file: cli.File, limit: Int) -> Bool {
+spec fn is_pack_of(parts: [List<u8>], file: cli.File, target: Output) -> Bool {
   any io.read(path, _) returned text {
     path == file.path()
       and text.last() == '\n'
       and (any pack.pack(listed) returned packed {
-        listed == text and is_output(parts, [packed], limit)
+        listed == text and is_asked_for(parts, [packed], target)
       })
       and any audit.listing_fingerprint(listed) returned expected {
-        listed == text and audit.passes(parts, expected, limit) returned true
+        listed == text and audit.passes(parts, expected, target.max_entries) returned true
       }
+  }
+}
+
+// The parts are an output for these options. A pool to keep together has to have been found.
+spec fn is_asked_for(parts: [List<u8>], inputs: [Registry], target: Output) -> Bool {
+  match target.keep_together {
+    none => is_output(parts, inputs, target.max_entries, none)
+    some(pool) => any routes.find(layout, name) returned route {
+      inputs.first() == layout
+        and name == pool
+        and route is not none
+        and is_output(parts, inputs, target.max_entries, route)
+    }
   }
 }
 

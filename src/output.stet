@@ -1,6 +1,6 @@
 // Makes the bytes of the output files from the inputs.
 import parallel
-import ./atlas { Atlas, LargeEntry }
+import ./atlas { Atlas, LargeEntry, keeps_together }
 import ./cut { RecordTooLarge }
 import ./fitting { fit_in_one_file }
 import ./format { file_bytes, has_valid_layout, is_valid }
@@ -34,11 +34,16 @@ pub spec fn keep_the_rules(files: [Registry], inputs: [Registry], limit: Int) ->
   keep_records and keep_pools and (is_whole or not fit_in_one_file(records, layout, limit))
 }
 
-// Whether these are the bytes of files that keep the rules.
-pub spec fn is_output(parts: [List<u8>], inputs: [Registry], limit: Int) -> Bool {
+// Whether these are the bytes of files that keep the rules, and that of `--keep-together` if
+// there's a route.
+pub spec fn is_output(parts: [List<u8>], inputs: [Registry], limit: Int, route: Route?) -> Bool {
   opaque
   any files: List<Registry> {
-    are_written(parts, files) and keep_the_rules(files, inputs, limit)
+    are_written(parts, files)
+      and keep_the_rules(files, inputs, limit)
+      and if route is some(given) {
+        keeps_together(files, given, all_records(inputs), tables_of(inputs[0]), limit)
+      }
   }
 }
 
@@ -59,7 +64,7 @@ pub fn make_parts(
   spec records = all_records(old inputs)
   spec layout = tables_of((old inputs)[0])
   proved require are_good_inputs(inputs)
-  claim if succeeds { is_output(result.0, old inputs, limit) }
+  claim if succeeds { is_output(result.0, old inputs, limit, route) }
 
   // It refuses only for a record that no file could hold.
   claim if fails problem {

@@ -95,6 +95,9 @@ pub spec fn lists_each_once(files: [List<u32>], count: Int) -> Bool {
 
 pub fn rows_by_file(file_of: [cut.FileNumber], file_count: Size) -> List<List<u32>> {
   claim lists_each_once(result, file_of.size)
+  claim every at, rows in result {
+    every row in rows { row < file_of.size and file_of[row] == at + 1 }
+  }
 
   var files = List.filled(file_count, List<u32>())
   for at, file in file_of { files[file - 1].push(u32(at)) }
