@@ -186,11 +186,7 @@ fn all_files(take volumes: List<Volume>) -> List<Registry> {
   claim identical(result, (old volumes).flat_map(files_of))
 
   var files = List<Registry>()
-  for at, volume in take volumes {
-    invariant identical(files, (old volumes)[..at].flat_map(files_of))
-
-    files.append(volume.files)
-  }
+  for volume in take volumes { files.append(volume.files) }
 
   files
 }

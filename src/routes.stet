@@ -3,9 +3,7 @@
 // A record may lead to a pool in several ways, as by its street and by its owner's address. Only
 // the first counts, in the order that `show` prints its fields.
 import ./fitting
-import ./meaning {
-  Value, is_linked, is_linked_at, is_sound, records_of, tables_of, value_is, value_of,
-}
+import ./meaning { Value, is_linked, is_sound, records_of, tables_of, value_is, value_of }
 import ./tables { Registry, Table }
 
 // The column to follow in the records, then in the pool that it refers to, and so on up to `pool`.
@@ -82,7 +80,6 @@ fn entries_from(registry: Registry, number: Size, columns: [Size]) -> (Size, Lis
 
   table = if number == registry.pools.size { registry.records } else { registry.pools[number] }
   column = table.columns[columns[0]]
-  prove is_linked_at(all, number)
   prove every row, index in column.indexes {
     follow(value_of(all, number, row), columns)
       == follow(value_of(all, column.pool, index), columns[1..])
