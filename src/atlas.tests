@@ -27,6 +27,17 @@ test "a town that's too large shares no file with its neighbors, though there's 
     == [LargeEntry { fields: "Ely".bytes, first_file: 2, last_file: 3 }]
 }
 
+test "the town after one that's too large begins a file, even if it needs little that's new" {
+  expect by_town(["1,a,Ely,x", "2,a,Ely,y", "3,a,Ely,z", "4,a,York,x"], 2) == ["1 2", "3", "4"]
+}
+
+test "an entry that no record belongs to gets no file" {
+  // Only a second reference names a or z, and m is too large.
+  records = model.values(["1,m,a", "2,m,z"])
+  expect divide_by(0, [[], [0, 0]], records, 2).files.map(file => model.records_of(file))
+    == [[records[0]], [records[1]]]
+}
+
 test "of the records that are too large alone, the first in the inputs is refused" {
   records = model.values(["1,a,a", "2,z,z", "3,z,a", "4,a,z"])
   expect divide_by(0, [[], [0, 0]], records, 1) fails RecordTooLarge { record: 2 }
