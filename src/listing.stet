@@ -11,8 +11,6 @@
 // Every line ends with LF or CR LF, even the last.
 import ./tables { Registry, Table }
 
-const plain_bytes = ascii_set_where(c => c >= ' ' and c != '\\' and c != 127)
-
 pub fn heading(registry: Registry) -> Text {
   var text = ""
   for pool in registry.pools { text.add("pool {declaration(pool, registry.pools)}\n") }
@@ -44,7 +42,7 @@ pub fn write_row<E>(table: Table, row: Int, pools: [Table], add: fn([u8]) fails 
 pub fn write_field<E>(text: [u8], add: fn([u8]) fails E) {
   var written = 0
   for at, byte in text {
-    if byte >= 128 or plain_bytes.has(byte) { continue }
+    if byte >= ' ' and byte != '\\' and byte != 127 { continue }
     add(text[written..at])
     if byte == '\\' { add(`\\`) } else { add("\\x{Int(byte).hex(2)}") }
     written = at + 1
