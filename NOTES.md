@@ -1,9 +1,10 @@
 # Notes
 
 ## Open questions
-- "A bad input is reported first", before a wrong POOL. Does a record that's too large for
-  `--max-entries` count as one? For now it doesn't, since it's only found while the parts are decided,
-  which takes a POOL. So a run with both mistakes names the pool, and exits with 2.
+- Are there listings from before notes in which a record begins with `#`, or is just an empty line?
+  An earlier `show` printed such records that way. Nothing tells those lines from notes and blank
+  lines, so `pack` now skips them without a word. To mend one, run `show` again, or write `\x23` for
+  the `#` and `\-` for the empty line.
 
 ## Rules that must always hold
 1. No record is lost or doubled: each one is in exactly one output file.
@@ -18,6 +19,8 @@
    from what a killed run left behind.
 10. With `--keep-together`, if an entry's records fit in one file, they're all in one part. The rules
     above hold with that option too.
+11. Adding notes and blank lines to a listing changes no byte of what `pack` saves.
+12. `pack` is no slower for allowing notes and blank lines, on a listing that has neither.
 
 ## Other rules
 - The program's own file format is the registry's format. Each file declares its pools and what they
@@ -57,19 +60,31 @@
 - POOL has to name a pool that the layout's references lead to from the records, even if everything
   fits or there are no records. Anything else, even the records' own name, exits with 2 and
   `poolmerge: the records lead to no pool named POOL`, and nothing is written. A bad input is
-  reported before that, and an output that exists after it.
+  reported before that. A record that's too large for `--max-entries`, and an output that exists,
+  are reported after it.
 - `where` and `--keep-together` take about as long as a plain merge, even for a pool with millions of
   entries.
 - Inputs with no records give one file, with empty pools.
 - A record that alone needs more entries than `--max-entries` allows is refused. Its number in the
-  message counts from 1, through all the inputs. If there are several, the first is named.
-- A listing's last line is refused if it has no line feed, whatever else is wrong with it. A carriage
-  return alone is no ending. A mistake on an earlier line is reported first.
-- An empty listing is refused for its missing heading.
+  message counts from 1, through all the inputs, and counts only records. If there are several, the
+  first is named.
+- `pack` skips notes and blank lines anywhere in a listing, even before or inside the heading. Line
+  numbers in messages count them.
+  - A note is a line whose first byte is `#`. It may hold backslashes, and bytes that aren't UTF-8.
+  - A blank line has nothing before its LF or CR LF. A line of spaces isn't blank.
+- A listing's last line is refused if it has no line feed, even if it's a note, and whatever else is
+  wrong with it. A carriage return alone is no ending. A mistake on an earlier line is reported first.
+- A listing that's empty, or has only notes and blank lines, is refused for its missing heading, at
+  the line after its last.
 - The format allows 255 pools, and 255 references in a row. One run takes up to 4,294,967,295 records
   and entries in all.
 - A link counts as having the output's name, even if it leads nowhere. The refusal names the output
   as it was typed, and leaves nothing beside it. `.`, `..` and `/` are refused as invalid paths.
-- `show` escapes only backslashes and ASCII control characters. Other bytes are printed as they are.
+- `show` escapes backslashes and ASCII control characters. Other bytes are printed as they are, except
+  that it never prints a record as a note or a blank line, which `pack` would lose:
+  - A `#` that begins a record's line is printed as `\x23`. No other `#` is escaped, and none is by
+    `where` or in a message.
+  - A record with no text and no references is printed as the line `\-`, which `pack` reads back.
+    Within a longer line, that's a bad escape.
 - A part's number has at least four digits, and the umask decides who may read the part.
 - A run that's killed may leave a folder .partial-tree-of-FOLDER, which the next run to FOLDER removes.
