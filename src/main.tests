@@ -579,3 +579,15 @@ test "a wrong pool is refused after a bad input, and before an output that exist
     expect read_parts("out").is_empty()
   })
 }
+
+test "a wrong pool is refused before a record that's too large" with scenarios {
+  with_tool(() => {
+    write_file("owned.txt", listing_of(owned_heading, ["B-1,Mill Lane,York,Port Trust,Quay,Hull"]))
+    expect run_command("pack owned.txt -o whole") == CommandResult {}
+
+    command = "{each("pack owned.txt", "merge whole/part-0001.pool")} -o out --max-entries 1"
+    expect run_command("{command} --keep-together towns").exit_code == 1
+    expect run_command("{command} --keep-together rivers")
+      == refusal(2, "the records lead to no pool named rivers")
+  })
+}
