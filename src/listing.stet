@@ -23,9 +23,18 @@ fn declaration(table: Table, pools: [Table]) -> Text {
   text
 }
 
+// No line begins with #, so none can be taken for a note.
 pub fn write_records<E>(registry: Registry, add: fn([u8]) fails E) {
-  for row in 0..registry.records.size() {
-    write_row(registry.records, row, registry.pools, add)
+  records = registry.records
+  for row in 0..records.size() {
+    var text = records.texts.at(row)
+    if text.strip_prefix("#") is some(rest) {
+      add(`\x23`)
+      text = rest
+    }
+
+    write_field(text, add)
+    write_references(records, row, registry.pools, add)
     add("\n")
   }
 }
@@ -33,6 +42,10 @@ pub fn write_records<E>(registry: Registry, add: fn([u8]) fails E) {
 // The depth is at most the number of pools.
 pub fn write_row<E>(table: Table, row: Int, pools: [Table], add: fn([u8]) fails E) {
   write_field(table.texts.at(row), add)
+  write_references(table, row, pools, add)
+}
+
+inline fn write_references<E>(table: Table, row: Int, pools: [Table], add: fn([u8]) fails E) {
   for column in table.columns {
     add("\t")
     write_row(pools[column.pool], column.indexes[row], pools, add)

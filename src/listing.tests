@@ -17,3 +17,12 @@ test "a listing has the layout, and then each record's values" {
     "p1\tÉ\\x09\\\\\tBath\\x0a\tx",
   ]
 }
+
+test "a # is escaped only where it would begin a line" {
+  registry = model.registry_of(model.parcels, model.values(["##1\t,#a,#,", "p#2,a,b,#", ",#,#,#"]))
+  expect listed(registry).utf8_lossy().lines()[4..] == [
+    "\\x23#1\\x09\t#a\t#\t",
+    "p#2\ta\tb\t#",
+    "\t#\t#\t#",
+  ]
+}

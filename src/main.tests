@@ -435,6 +435,15 @@ test "where counts each entry's records in each file, in the pool's order" with 
   })
 }
 
+test "a # that begins an entry isn't escaped in the index or in a message" with scenarios {
+  with_tool(() => {
+    write_file("flats", file_of(["#1,Elm,#York,state", "#2,Oak,#York,state"]))
+    expect run_command("where t0 flats") == CommandResult { stdout: "#York\t2\tflats\n" }
+    expect run_command("merge flats -o out --max-entries 1 --keep-together t0")
+      == CommandResult { stderr: too_large(1, 2, "#York") }
+  })
+}
+
 test "where matches the model" (seed: u32) with scenarios {
   with_tool(() => {
     var rng = random.new(seed)

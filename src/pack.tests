@@ -43,7 +43,10 @@ test "wherever a listing is cut, it's refused or gives its first records unchang
 
 test "any bytes survive a listing" (texts: List<List<u8>>) {
   var registry = Registry { pools: [], records: Table { name: "r", columns: [] } }
-  for bytes in texts + [[0xef, 0xbb, 0xbf, '\r'], []] { registry.records.texts.push(bytes) }
+  for bytes in texts + [[0xef, 0xbb, 0xbf, '\r'], [], ['#'], ['#', '#']] {
+    registry.records.texts.push(bytes)
+  }
+
   var text = listing.heading(registry).into_bytes()
   listing.write_records(registry, piece => text.extend(piece))
   expect pack(text) == registry
