@@ -104,6 +104,8 @@ fn hash_fields(line: [u8], edit at: Int, heading: [Declared], table: Int) -> u64
 }
 
 fn unescaped(field: [u8]) -> List<u8> {
+  if field == `\-` { return [] }  // `pack` accepts this only as a whole line.
+
   var text = List<u8>(), at = 0
   while at < field.size {
     if field[at..].starts_with(`\x`) {

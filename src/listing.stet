@@ -11,6 +11,9 @@
 // Every line ends with LF or CR LF, even the last.
 import ./tables { Registry, Table }
 
+// The line for a record that has no text and no references, and would otherwise be blank.
+pub const empty_record = `\-`
+
 pub fn heading(registry: Registry) -> Text {
   var text = ""
   for pool in registry.pools { text.add("pool {declaration(pool, registry.pools)}\n") }
@@ -23,7 +26,7 @@ fn declaration(table: Table, pools: [Table]) -> Text {
   text
 }
 
-// No line begins with #, so none can be taken for a note.
+// No line begins with # or is blank, so every record is read back as one.
 pub fn write_records<E>(registry: Registry, add: fn([u8]) fails E) {
   records = registry.records
   for row in 0..records.size() {
@@ -31,6 +34,8 @@ pub fn write_records<E>(registry: Registry, add: fn([u8]) fails E) {
     if text.strip_prefix("#") is some(rest) {
       add(`\x23`)
       text = rest
+    } else if text.is_empty() and records.columns.is_empty() {
+      add(empty_record)
     }
 
     write_field(text, add)

@@ -140,7 +140,7 @@ test "pack keeps every rule of the spec" (seed: u32) with scenarios {
     shape = model.random_shape(edit rng)
     records = model.random_records(edit rng, shape, 20)
     var text = listing.heading(model.registry_of(shape, []))
-    for record in records { text.add(model.shown(record, "\t") + "\n") }
+    for record in records { text.add(model.line_of(record)) }
 
     write_file("listing", text)
     expect_the_rules("pack listing", shape, records, 1 + rng.below(8))
@@ -201,6 +201,19 @@ test "pack makes a file from what show prints" with scenarios {
     write_file("listing", "records r\na\tb\n")
     expect run_command("pack listing -o other")
       == refusal(1, "listing: line 2: the record has too many fields")
+  })
+}
+
+test "records that look like notes or blank lines survive show and pack" with scenarios {
+  with_tool(() => {
+    file = format.encode(model.registry_of([[]], model.values(["#1", "", `\-`, " ", "#", ""])))
+    write_file("odd", file)
+    stdout = "records t0\n\\x231\n\\-\n\\\\-\n \n\\x23\n\\-\n"
+    expect run_command("show odd") == CommandResult { stdout }
+
+    write_file("listing", stdout)
+    expect run_command("pack listing -o out") == CommandResult {}
+    expect read_file_bytes("out/part-0001.pool") == file
   })
 }
 

@@ -101,6 +101,13 @@ pub fn shown(value: Value, separator: Str) -> Text {
   value.map(field => field.replace(`\`, `\\`).replace("\t", `\x09`)).join(separator)
 }
 
+// A record's line in a listing, which is never blank and never begins with #.
+pub fn line_of(record: Value) -> Text {
+  fields = shown(record, "\t")
+  if fields.is_empty() { return "\\-\n" }
+  if fields.starts_with("#") { "\\x23{fields[1..]}\n" } else { "{fields}\n" }
+}
+
 // Some pools may be named twice by one table, and some by none.
 pub fn random_shape(edit rng: Rng) -> Shape {
   var shape: Shape = [[]]
@@ -113,7 +120,7 @@ pub fn random_shape(edit rng: Rng) -> Shape {
 
 // There are few texts, so that records often share entries, and are sometimes equal.
 pub fn random_records(edit rng: Rng, shape: Shape, most: Int) -> List<Value> {
-  texts: List<Text> = ["", "a", "ab", "b", "é", "a\t\\"]
+  texts: List<Text> = ["", "a", "#", "ab", "b", "é", "a\t\\"]
   variety = 1 + rng.below(texts.size)
   List.filled_by(rng.below(most + 1), _ => {
     List.filled_by(width(shape, shape.size - 1), _ => texts[rng.below(variety)])

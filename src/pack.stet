@@ -1,6 +1,7 @@
 // Builds a registry from a listing, in the form that listing.stet describes.
 import codec
 import ./format
+import ./listing { empty_record }
 import ./meaning { is_sound, tables_of }
 import ./tables { Column, Registry, Table }
 import ./translation
@@ -36,7 +37,7 @@ pub fn pack(listing: [u8]) -> Registry fails BadLine {
     {
       if i == lines.size - 1 and not listing.ends_with("\n") { fail Problem.no_ending }
       if edit builder is some(started) {
-        started.add_record(line)
+        started.add_record(if line == empty_record { "" } else { line })
       } else if read_declaration(line, edit pools) is some(records) {
         builder = Builder.new(Registry { pools, records })
       }

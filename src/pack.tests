@@ -62,9 +62,14 @@ test "a mistake is reported with its line" {
   expect pack("pool a a\n") fails BadLine { number: 1, problem: :unknown_pool }
   expect pack("{heading}p\ta\tb\n") fails BadLine { number: 5, problem: :too_few_fields }
   expect pack("{heading}p\ta\tb\tc\td\n") fails BadLine { number: 5, problem: :too_many_fields }
-  for field in [`\`, `\t`, `\x4`, `\xg0`] {
+  for field in [`\`, `\t`, `\x4`, `\xg0`, `a\-`, `\-a`] {
     expect pack("records r\n{field}\n") fails BadLine { number: 2, problem: :bad_escape }
   }
+}
+
+test "an empty record's line stands for no field of a longer record" {
+  expect pack("{heading}\\-\n") fails BadLine { number: 5, problem: :too_few_fields }
+  expect pack("{heading}p\ta\tb\t\\-\n") fails BadLine { number: 5, problem: :bad_escape }
 }
 
 // Each pool refers to the one before it.
