@@ -58,7 +58,8 @@ data Declared { name: [u8], seed: u64, targets: List<Int> }
 // The listing has to be one that `pack` accepts. It's read again here, field by field and with no
 // pools, so that a slip in packing can't change the fingerprint too.
 pub fn listing_fingerprint(listing: [u8]) -> Fingerprint {
-  lines = listing.lines()
+  var lines = listing.lines()
+  lines.retain(line => line.first() is some(byte) and byte != '#')
   var heading = List<Declared>()
   for line in lines {
     words = line.words().list()

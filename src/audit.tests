@@ -66,12 +66,13 @@ test "a record that was packed wrongly is caught" {
 // The audit reads a listing with code of its own, so it must agree on all that `pack` accepts.
 test "any listing that packs has the fingerprint of what was packed" (seed: u32) {
   var rng = random.new(seed)
-  starts: List<Text> = ["", "", "\u{feff}", " "]
+  starts: List<Text> = ["", "", "\u{feff}", " ", "\n", "#records r\n"]
   gaps: List<Text> = [" ", " ", "  ", "\t", "\r", "\x0b", "\x0c", "\u{a0}"]
-  ends: List<Text> = ["\n", "\n", "\r\n", "\r\r\n"]
+  ends: List<Text> = ["\n", "\n", "\r\n", "\r\r\n", "\n\r\n", "\n#a\t\\\n"]
   pieces: List<Text> = [
     "a",
     "x",
+    "#",
     "41",
     `\\`,
     `\x5c`,

@@ -613,3 +613,120 @@ test "a wrong pool is refused before a record that's too large" with scenarios {
       == refusal(2, "the records lead to no pool named rivers")
   })
 }
+
+// ## Notes and blank lines
+
+const noted_lines: [Str] = [
+  "# North district",
+  "",
+  "pool towns",
+  "pool streets towns",
+  "#",
+  "pool owners",
+  "",
+  "pool descriptions",
+  "records parcels streets owners descriptions",
+  `# York, from surveys\may\`,
+  "N-1\tHigh Street\tYork\tprivate\tFlat #2",
+  "N-2\tMill Lane\tYork\tchurch\t#4 meadow",
+  "",
+  "",
+  "# Ripon",
+  "N#3\tHigh Street\tRipon\tprivate\thouse",
+  "# End",
+  "",
+]
+
+test "notes and blank lines may come anywhere, and aren't saved" with scenarios {
+  with_tool(() => {
+    ending = each("\n", "\r\n")
+    write_file("north.txt", noted_lines.join(ending) + ending)
+    expect run_command("pack north.txt -o whole") == CommandResult {}
+    expect run_command("show whole/part-0001.pool") == CommandResult {
+      stdout: listing_of(north_heading, [noted_lines[10], noted_lines[11], noted_lines[15]]),
+    }
+
+    expect run_command("pack north.txt -o out --max-entries 2 --keep-together towns")
+      == CommandResult {}
+    expect run_command("where towns out/part-0001.pool out/part-0002.pool")
+      == CommandResult { stdout: "Ripon\t1\tout/part-0001.pool\nYork\t2\tout/part-0002.pool\n" }
+  })
+}
+
+test "a line's number counts notes and blank lines" with scenarios {
+  with_tool(() => {
+    start = listing_of(north_heading, [noted_lines[10]])
+    expect_refused_listing(
+      "# North district\n\n{start}\n# Ripon\n  \n{noted_lines[15]}\n",
+      11,
+      "the record has too few fields",
+    )
+    expect_refused_listing(
+      "{start}\n# Ripon is ne",
+      8,
+      "the line has no ending, so the listing may be cut short",
+    )
+    expect_refused_listing(
+      "# North district\n\n# Nothing yet\n",
+      4,
+      "expected 'pool NAME POOL...' or 'records NAME POOL...'",
+    )
+  })
+}
+
+test "a record's number counts only records" with scenarios {
+  with_tool(() => {
+    write_file("owned.txt", listing_of(owned_heading, [
+      "# York",
+      "B-1,Mill Lane,York,Mill Trust,Mill Lane,York",
+      "",
+      "# Owned from Hull",
+      "B-2,Mill Lane,York,Port Trust,Quay,Hull",
+    ]))
+
+    expect run_command("pack owned.txt -o out --max-entries 1")
+      == refusal(1, "record 2 alone needs more entries than --max-entries allows")
+  })
+}
+
+// Puts up to two before each line, and at the end. Some notes would be good lines without their #.
+fn with_notes(edit rng: random.Rng, text: Str) -> List<u8> {
+  lines = text.lines()
+  var noted = List<u8>()
+  for at in 0..=lines.size {
+    for _ in 0..rng.below(3) {
+      match rng.below(3) {
+        0 => noted.extend(concat(["#", lines[rng.below(lines.size)]]))
+        1 => noted.extend(concat(["#", [0xff, '\r', '\\']]))
+        else => {}
+      }
+
+      noted.extend(if rng.chance(0.5) { "\n" } else { "\r\n" })
+    }
+
+    if lines.get(at) is some(line) { noted.extend("{line}\n") }
+  }
+
+  noted
+}
+
+test "notes and blank lines change no byte of what pack saves" (seed: u32) with scenarios {
+  with_tool(() => {
+    var rng = random.new(seed)
+    shape = model.random_shape(edit rng)
+    var text = listing.heading(model.registry_of(shape, []))
+    for record in model.random_records(edit rng, shape, 20) { text.add(model.line_of(record)) }
+    write_file("plain.txt", text)
+    write_file("noted.txt", with_notes(edit rng, text))
+
+    limit = "--max-entries {1 + rng.below(8)}"
+    for i, options in ["", " {limit}", " {limit} --keep-together t0"] {
+      expect run_command("pack noted.txt -o noted{i}{options}")
+        == run_command("pack plain.txt -o plain{i}{options}")
+      for number in 1..=read_parts("plain{i}").size + 1 {
+        part = "part-{number.zero_pad(4)}.pool"
+        expect read_file_bytes("noted{i}/{part}") == read_file_bytes("plain{i}/{part}")
+      }
+    }
+  })
+}

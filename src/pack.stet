@@ -36,6 +36,7 @@ pub fn pack(listing: [u8]) -> Registry fails BadLine {
 
     {
       if i == lines.size - 1 and not listing.ends_with("\n") { fail Problem.no_ending }
+      if line.is_empty() or line.starts_with("#") { continue }
       if edit builder is some(started) {
         started.add_record(if line == empty_record { "" } else { line })
       } else if read_declaration(line, edit pools) is some(records) {

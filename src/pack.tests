@@ -41,6 +41,31 @@ test "wherever a listing is cut, it's refused or gives its first records unchang
   }
 }
 
+test "a note may hold any bytes" (note: List<u8>) {
+  line = concat(["#", note.filter(byte => byte != '\n'), [0xff, '\\'], each("\n", "\r\n")])
+  expect pack(concat([line, "records r\n", line, "a\n", line])) == pack("records r\na\n")
+}
+
+test "only a # at the start makes a note, and only a line with nothing is blank" {
+  texts: [Str] = ["a#", " #", " ", "\r", "\u{feff}#"]
+  expect pack("records t0\n{texts.join("\r\n")}\r\n")
+    == model.registry_of([[]], model.values(texts))
+  for line in texts + ["\t"] {
+    expect pack("\n{line}\r\nrecords r\n") fails BadLine { number: 2, problem: :bad_heading }
+  }
+}
+
+test "notes and blank lines count as lines, and need their endings" {
+  expect pack("#\n\r\n") fails BadLine { number: 3, problem: :bad_heading }
+  expect pack("pool a\n#records r\n\n") fails BadLine { number: 4, problem: :bad_heading }
+  expect pack("#\npool a\n\npool a\n") fails BadLine { number: 4, problem: :bad_name }
+  expect pack("\nrecords r\n#\n\na\tb\n#") fails BadLine { number: 5, problem: :too_many_fields }
+
+  last = each("#", "# note\r", "\r")
+  expect pack("\n{last}") fails BadLine { number: 2, problem: :no_ending }
+  expect pack("records r\n\na\n{last}") fails BadLine { number: 4, problem: :no_ending }
+}
+
 test "any bytes survive a listing" (texts: List<List<u8>>) {
   var registry = Registry { pools: [], records: Table { name: "r", columns: [] } }
   for bytes in texts + [[0xef, 0xbb, 0xbf, '\r'], [], ['#'], ['#', '#']] {
