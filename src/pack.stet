@@ -85,21 +85,22 @@ fn Builder.new(take layout: Registry) -> Builder {
 }
 
 fn Builder.add_record(edit self, line: [u8]) fails Problem {
-  fields = line.split('\t').list()
-  var next = 0
-  row = @read_row(@registry.records.columns.map(column => column.pool), fields, edit next)
-  if next < fields.size { fail :too_many_fields }
+  var at = 0
+  row = @read_row(@registry.records.columns.map(column => column.pool), line, edit at)
+  if at <= line.size { fail :too_many_fields }
   push(edit @registry.records, row)
 }
 
-// The depth is at most the number of pools.
-fn Builder.read_row(edit self, targets: [Size], fields: [[u8]], edit next: Int) -> Row
-    fails Problem {
-  text = unescape(fields.get(next) else fail :too_few_fields)
-  next += 1
+// `at` is where the next field starts, and is past the line's end once there are no more. The depth
+// is at most the number of pools.
+fn Builder.read_row(edit self, targets: [Size], line: [u8], edit at: Int) -> Row fails Problem {
+  if at > line.size { fail :too_few_fields }
+  field = line[at..].cut('\t').0
+  at += field.size + 1
+  text = unescape(field)
   var references = List<u32>()
   for pool in targets {
-    entry = @read_row(@registry.pools[pool].columns.map(column => column.pool), fields, edit next)
+    entry = @read_row(@registry.pools[pool].columns.map(column => column.pool), line, edit at)
     references.push(@intern(pool, entry))
   }
 
