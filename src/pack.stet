@@ -29,10 +29,17 @@ pub fn pack(listing: [u8]) -> Registry fails BadLine {
 
   claim if succeeds { listing.last() == '\n' }
 
+  // There's one table or record for each line that's neither a note nor blank, and no more.
+  claim if succeeds { lines_for(result) == content_count(listing.lines()) }
+
   var pools = List<Table>(), builder: Builder? = none
   lines = listing.lines()
   for i, line in lines {
     invariant if builder is not none { i < lines.size or listing.ends_with("\n") }
+    invariant content_count(lines[..i]) == match builder {
+      some(started) => lines_for(started.registry)
+      none => pools.size
+    }
 
     {
       if i == lines.size - 1 and not listing.ends_with("\n") { fail Problem.no_ending }
@@ -55,6 +62,12 @@ pub fn pack(listing: [u8]) -> Registry fails BadLine {
 
   packed
 }
+
+spec fn content_count(lines: [[u8]]) -> Int {
+  lines.count(line => line.size > 0 and line[0] != '#')
+}
+
+spec fn lines_for(registry: Registry) -> Int { registry.pools.size + 1 + registry.records.size() }
 
 // Adds a pool, or returns the table for the records, which ends the heading.
 fn read_declaration(line: [u8], edit pools: List<Table>) -> Table? fails Problem {
