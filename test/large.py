@@ -117,6 +117,15 @@ def test_the_limit():
     assert pack("packed-over", first + [parcel(0, 0, LIMIT)]) == split
 
 
+def test_notes():
+    # The listing is split, and long enough for the audit to read it on several threads.
+    pack("plain", [parcel(n, n, n) for n in range(LIMIT + 1)])
+    with open("plain.txt", "rb") as plain, open("noted.txt", "wb") as noted:
+        noted.writelines(b"#\xff\\\n" + line + b"\r\n" for line in plain)
+    subprocess.run([os.environ["PROGRAM"], "pack", "noted.txt", "-o", "noted"], check=True)
+    subprocess.run(["diff", "-r", "plain", "noted"], check=True)
+
+
 def test_shuffled_regions():
     # Six regions of 30,000 descriptions and 20,000 streets each are scattered over eight inputs. A
     # few records link them, and one description is used everywhere. Dividing the records in the
@@ -195,6 +204,7 @@ def test_keeping_together():
 
 if __name__ == "__main__":
     test_the_limit()
+    test_notes()
     test_shuffled_regions()
     test_districts()
     test_keeping_together()
