@@ -26,6 +26,11 @@ Build it with `stet build -o tmp/poolmerge`, and then:
   appears whole or not at all.
 - `show FILE...` prints records as tab-separated text, and `pack LISTING -o FOLDER` makes files from
   such text. src/listing.stet describes the text, and src/format.stet the binary format.
+- To write a note in a listing, begin a line with `#`, as in `# Surveyed in May`. `pack` skips notes
+  and blank lines wherever they are, and doesn't save them. A `#` later in a line is ordinary text, as
+  in `Flat #2`, and a line of spaces isn't blank.
+- So if a record begins with `#`, write that as `\x23`. If it has no text and no references, write the
+  line `\-`. `show` does both.
 - `--keep-together POOL` makes `merge` or `pack` fill the parts in that pool's order, like the volumes
   of an atlas, with all the records of an entry in one part. That may take more parts. An entry
   that's too large for one gets several of its own, and a line on standard error says which.
@@ -33,8 +38,8 @@ Build it with `stet build -o tmp/poolmerge`, and then:
   records of one file belong to it, and that file's name, with tabs between them. NOTES.md has the
   exact rules for this and for `--keep-together`.
 - `pack` refuses a listing whose last line has no ending, since it may be cut short. So a listing
-  typed by hand needs its final newline. A cut exactly between two records can't be noticed, and nor
-  can one just after the heading: the records before the cut are packed.
+  typed by hand needs its final newline, even after a note. A cut exactly between two lines can't be
+  noticed once the heading is over: the records before the cut are packed.
 - Both `merge` and `pack` only ever create their folder. If anything has its name, even an empty
   folder, they exit with 3 and leave that alone.
 - It exits with 1 for a bad input, 2 for a wrong command line or a file that can't be read, and 3 if
@@ -68,6 +73,7 @@ src/meaning.stet says what a record resolves to. These are proved too:
   is sorted, has no duplicate and has at most 65,536 entries, and every reference names an entry.
 - The writer follows the format, and the reader gives back just what any good file holds.
 - `pack` saves nothing unless the listing's last byte is a line feed.
+- `pack` builds as many tables and records as the listing has lines, apart from notes and blank lines.
 - Only `save` writes files, it's given the folder that `--out` names, and the bytes that it's given
   have passed the audit below.
 - `merge` and `pack` exit with 0 only if the library's save of that folder succeeded. It's asked to
@@ -75,8 +81,8 @@ src/meaning.stet says what a record resolves to. These are proved too:
 
 The proofs stop there. They don't say that a run gets as far as saving, rather than panicking,
 looping or running out of memory, or that `save` puts each part in the folder. For `pack`, those
-about records begin after the listing has been read and pooled. They assume the claims of Stet's own
-libraries.
+about what a record holds begin after the listing has been read and pooled. They assume the claims of
+Stet's own libraries.
 
 **Checked on every run, before anything is saved.** If one of these checks fails, the program panics
 and writes nothing. It's proved that they can't be skipped, and only tested that they pass.
@@ -108,7 +114,8 @@ and writes nothing. It's proved that they can't be skipped, and only tested that
 - A pooled file that's truncated or has a flipped bit is refused. A listing has no checksum.
 - Which line and mistake are reported for a bad listing, and that one which is cut between records
   gives the earlier ones unchanged.
-- What `show` prints, and that `pack` undoes it.
+- Adding notes and blank lines changes no byte of what `pack` saves.
+- What `show` prints, and that `pack` undoes it, even for records that look like notes or blank lines.
 - Each part is saved under its own name, and no existing file is changed. After a kill, a power cut
   or a disk failure, the output is whole or missing.
 - Whatever has the output's name keeps its inode, group and mode, and nothing is left beside it. The
