@@ -59,54 +59,57 @@ longest being when references were random. A split of 430 MB whose descriptions 
 
 ## How sure it is
 
-**Proved.** Whenever `merge` saves its output, this is true of the bytes that it saves, for the files
-and the options on its command line:
-- Every record is in exactly one file, and resolves there to the same value as before.
-- Each pool is sorted, and has no duplicate or unused entry. Each file has the inputs' layout.
-- If the records could fit in one file in any way at all, there's one file, with them in order.
-- With `--keep-together`, if an entry's records could fit in one file, they're all in one. Finding the
-  references that lead from a record to its entry is only tested.
+**Proved.** Whenever `merge` gets as far as saving, this is true of the parts that it has made from
+the files and the options on its command line:
+- Every record is in exactly one part, and resolves there to the same values as before.
+- Each pool is sorted, and has no duplicate or unused entry. Each part has the inputs' layout.
+- If the records could fit in one file in any way at all, there's one part, with them in order.
+- With `--keep-together`, if an entry's records could fit in one file, they're all in one part.
+  Finding the references that lead from a record to its entry is only tested.
 
-The claim is at the top of src/main.stet, its rules are in src/output.stet and src/atlas.stet, and
-src/meaning.stet says what a record resolves to. These are proved too:
-- The reader of pooled files never panics. It accepts a file only if the checksum is right, each pool
-  is sorted, has no duplicate and has at most 65,536 entries, and every reference names an entry.
-- The writer follows the format, and the reader gives back just what any good file holds.
+The same is proved for `pack`, starting from the records that it has read. That those say what the
+listing says isn't proved, and is left to the audit below. These are proved too:
+- Reading a pooled file never panics. A file is accepted only if its checksum is right, every
+  reference names an entry, and each pool is sorted, has no duplicate and has at most 65,536 entries.
+- Parts are written in the documented format, and any good file is read as just what it holds.
 - `pack` saves nothing unless the listing's last byte is a line feed.
-- `pack` builds as many tables and records as the listing has lines, apart from notes and blank lines.
-- Only `save` writes files, it's given the folder that `--out` names, and the bytes that it's given
-  have passed the audit below.
-- `merge` and `pack` exit with 0 only if the library's save of that folder succeeded. It's asked to
-  sync the folder, and never to replace one, even if it's empty.
+- `pack` reads as many heading lines and records, in all, as there are lines that aren't notes or
+  blank.
+- The program saves nothing but the folder that `--out` names, and only once the audit has passed.
+- `merge` and `pack` exit with 0 only if Stet's library reports that folder as saved. The library is
+  told to sync it to disk, and never to replace a folder, even an empty one.
 
-The proofs stop there. They don't say that a run gets as far as saving, rather than panicking,
-looping or running out of memory, or that `save` puts each part in the folder. For `pack`, those
-about what a record holds begin after the listing has been read and pooled. They assume the claims of
-Stet's own libraries.
+The proofs leave out two things, which are only tested. One is that a good input gets as far as
+saving, with no refusal, panic or endless loop. The other is that each part is then put in the
+folder, unchanged. They also assume that there's enough memory, and that Stet's own libraries do what
+they claim. The main claim is at the top of src/main.stet, its rules are in src/output.stet and
+src/atlas.stet, and src/meaning.stet says what a record resolves to.
 
 **Checked on every run, before anything is saved.** If one of these checks fails, the program panics
 and writes nothing. It's proved that they can't be skipped, and only tested that they pass.
-- No pool of an output is over the limit. The code that divides the records is a heuristic, and
-  nothing is proved about how full it makes a file.
+- No pool of a part is over the limit. Nothing is proved about how full the parts are.
 - With `--keep-together`, entries that were given one part together really fit in it. The proof that
   an entry is kept together rests on this check.
 - A record is refused as too large only if no file could hold it.
 - What `pack` builds has sorted pools with no duplicate, and references that all name an entry.
-- The audit reads each output back from its bytes. It's proved to pass them only if their pools are
-  sorted, are within the limit and have no duplicate or unused entry, and if their records have the
-  same count and the same sum of 64-bit hashes as the input's. For `pack`, it takes those from the
-  listing's own text. That a changed record changes the hash is only tested. This guards against a
-  bug, and not against an input made to collide.
+- The audit reads each part back from its bytes in memory. Its pools have to be sorted and within the
+  limit, with no duplicate or unused entry. The parts' records have to match the input's in their
+  count, and in a sum of 64-bit hashes.
+  - Working out the input's count and sum is only tested. `pack` does it by reading the listing's
+    text a second time.
+  - That a changed record changes the sum is only tested too. The sum guards against a bug, and not
+    against an input that's made to fool it.
 
 **Only tested**
 - That good inputs are merged or packed. Generated layouts and records are compared with a plain
   model, and test/large.py checks full-size pools with a reader and a writer of its own.
 - Without `--keep-together`, records that are linked by shared entries stay in one file, if they fit
-  in one. That holds too with the smallest pools set aside, until only those that overflow are left.
-  A group that's still too large is cut by a heuristic, and the number of files isn't always the
-  least possible.
-- With it, which entries share a part, the order of the parts, those that a large entry gets, and
-  its line on standard error. They're compared with a plain model, as is all that `where` prints.
+  in one. If they don't, links through the smallest pool are ignored, then the next smallest, until
+  only pools that overflow are left. A group that's still too large is cut by a heuristic, and the
+  number of files isn't always the least possible.
+- With `--keep-together`, which entries share a part, the order of the parts, those that a large
+  entry gets, and its line on standard error. They're compared with a plain model, as is all that
+  `where` prints.
 - After a split, no file is empty, and each has its records in the inputs' order. Of several records
   that are too large, the first is named.
 - Wide or deep records don't make a split slow. It's timed against packing the same records whole.
