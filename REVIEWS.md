@@ -1,5 +1,70 @@
 # Reviews
 
+## 2027-01-09, at c456bbf
+
+**One bug found, in how a split groups records.** No record is lost or changed by it.
+
+### Bug: if owner categories refer to streets, a split keeps the categories whole and scatters the streets
+Here each category has an office address. Pack this with `--max-entries 4` (→ is a tab), and run
+`where streets` on the parts:
+
+    pool streets
+    pool owners streets
+    pool descriptions
+    records parcels streets owners descriptions
+    1→Ash→church→Hall→a
+    2→Ash→state→Hall→b
+    3→Elm→church→Hall→c
+    4→Elm→state→Hall→d
+    5→Oak→church→Hall→e
+    6→Oak→state→Hall→f
+
+- **The right answer** has each street's parcels in one part, as in 1 to 4 and then 5 and 6. Only the
+  descriptions overflow, and the owners are the smallest pool. NOTES.md says that "links through the
+  smallest pool give way first, so a street is kept whole before an owner category". Without the
+  addresses, the program gives just that.
+- **The program** gives 1, 3, 5 and then 2, 4, 6, and exits with 0. Both categories are whole, and Ash,
+  Elm and Oak are each in both parts.
+- **At full size, with no options:** a million parcels with descriptions that all differ, in 200 towns
+  of 240 streets. Each has one of 20 categories at random, and each category has an address on a random
+  street. That gave 20 parts, one for each category, with every town in all 20 and the average street
+  in 13. Without the addresses there were 16 parts, with each town and street in one.
+- One could say that the parcels of a category also share its office's street, and so are linked
+  through the larger pool. But NOTES.md makes no such exception, and the example's streets can all be
+  kept whole in the same two parts. `--keep-together streets` does keep them whole.
+
+### For the owner to decide
+README.md or NOTES.md allows each of these. All were tried, and each exits with 0 and says nothing.
+The four in the review below are still open.
+
+1. **A merge can give many more files than it was given.** Eight districts had one file each, of
+   500,000 parcels on 50,000 streets, with 60,000 descriptions of their own. They shared only 100 stock
+   descriptions, which a tenth of the parcels had. `merge` gave 14 parts that were 12% larger in all,
+   with the average town in 10 of them. `--keep-together towns` gave 8. Should a plain merge never give
+   more parts than it has inputs?
+2. **A note that ends with a lone carriage return takes the next record with it,** since that's no
+   ending. Should `pack` refuse a note that has a carriage return inside it?
+
+### What was tried
+The review below compared random inputs with a model, so this one looked elsewhere.
+- Grouping where a small pool refers to a larger one, and 16 sets of districts that share more or less.
+- Six million records in 12 patterns, such as chains, stars, grids, skewed use and empty texts. `pack`
+  took at most 21 s, and `merge` 8 s. Also 60,000 input files, and a split of 255 pools in a chain.
+- 152 runs with an error injected into a write, sync, close, rename, mkdir or unlink. The output was
+  always whole or missing, it was whole after every exit with 0, and a missing one could be made again.
+- Low limits on file size and open files, odd umasks, and one, three and four cores.
+- An input that's replaced or rewritten while it's read, 600 times. It was read whole or refused.
+- Twenty named pipes with one writer, a non-blocking output pipe, and `..` after a link.
+- A file, a link or a folder of the user's own named .partial-tree-of-FOLDER. Each was left alone.
+- Every Unicode space in a heading, 961 forms of `\xHH`, two files joined by `cat`, and odd options.
+
+### Noticed, and not counted as bugs
+- A listing with a byte order mark, which some editors add, is refused at line 1 for a bad heading,
+  even if that line is a note. The message doesn't mention the mark, which an editor doesn't show.
+- If the last sync fails, the exit code is 3 although the folder is there and whole.
+- A save that ran out of open files left .partial-tree-of-FOLDER behind, as a killed run does.
+- `-o missing/../out` is rightly refused, but as "access is denied", with a line about package.stet.
+
 ## 2027-01-09, at 8dfb356
 
 **No bug found.**
