@@ -730,3 +730,19 @@ test "notes and blank lines change no byte of what pack saves" (seed: u32) with 
     }
   })
 }
+
+// ## Warnings
+
+test "a note that looks like a record is left out, with a warning" with scenarios {
+  with_tool(() => {
+    heading: [Str] = ["pool towns", "records parcels towns"]
+    lines: [Str] = ["#12,York", "13,Bath", "# Surveyed in May", `\x2314,York`]
+    write_file("north.txt", listing_of(heading, lines))
+    expect run_command("pack north.txt -o out") == CommandResult {
+      stderr: "poolmerge: north.txt: line 3: skipped a note that looks like a record\n",
+    }
+
+    expect run_command("show out/part-0001.pool")
+      == CommandResult { stdout: listing_of(heading, [lines[1], lines[3]]) }
+  })
+}
