@@ -746,3 +746,41 @@ test "a note that looks like a record is left out, with a warning" with scenario
       == CommandResult { stdout: listing_of(heading, [lines[1], lines[3]]) }
   })
 }
+
+fn skipped_note(file: Str, line: Int) -> Text {
+  "poolmerge: {file}: line {line}: skipped a note that looks like a record\n"
+}
+
+test "each line with a record's fields is saved or warned of, and no other is" (seed: u32)
+    with scenarios {
+  with_tool(() => {
+    var rng = random.new(seed)
+    shape = model.random_shape(edit rng)
+    width = model.width(shape, shape.size - 1)
+    var lines = List<Text>(), saved = List<model.Value>(), stderr = ""
+    for line in listing.heading(model.registry_of(shape, [])).lines() {
+      lines.append(["#{"\t".repeat(width - 1)}", "{line}"])  // The heading can't have a record.
+    }
+
+    for record in model.random_records(edit rng, shape, 12) {
+      if rng.chance(0.2) { lines.push("") }
+      if rng.chance(0.4) {
+        lines.push(model.line_of(record).trim_suffix("\n"))
+        saved.push(record)
+      } else {
+        // A field's own tab is escaped, so it doesn't count. Nor does a bad escape matter.
+        fields = (record + ["more"])[..width + 1 - rng.below(3)]
+        lines.push("#{model.shown(fields, "\t")}{if rng.chance(0.2) { `\` } else { "" }}")
+        if fields.size == width and width > 1 { stderr.add(skipped_note("./in.txt", lines.size)) }
+      }
+    }
+
+    ending = if rng.chance(0.5) { "\n" } else { "\r\n" }
+    write_file("in.txt", lines.join(ending) + ending)
+    expect run_command("pack ./in.txt -o out") == CommandResult { stderr }
+    expect read_parts("out") == [model.registry_of(shape, saved)]
+
+    // Nothing is saved this time, so there's no warning.
+    expect run_command("pack ./in.txt -o out") == refusal(3, "out: it already exists")
+  })
+}
