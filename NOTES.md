@@ -1,10 +1,7 @@
 # Notes
 
 ## Open questions
-- Are there listings from before notes in which a record begins with `#`, or is just an empty line?
-  An earlier `show` printed such records that way. Nothing tells those lines from notes and blank
-  lines, so `pack` now skips them without a word. To mend one, run `show` again, or write `\x23` for
-  the `#` and `\-` for the empty line.
+None.
 
 ## Rules that must always hold
 1. No record is lost or doubled: each one is in exactly one output file.
@@ -21,6 +18,7 @@
     above hold with that option too.
 11. Adding notes and blank lines to a listing changes no byte of what `pack` saves.
 12. `pack` is no slower for allowing notes and blank lines, on a listing that has neither.
+13. A warning changes no byte of what's saved, and a run that saves nothing gives none.
 
 ## Other rules
 - The program's own file format is the registry's format. Each file declares its pools and what they
@@ -72,6 +70,11 @@
   numbers in messages count them.
   - A note is a line whose first byte is `#`. It may hold backslashes, and bytes that aren't UTF-8.
   - A blank line has nothing before its LF or CR LF. A line of spaces isn't blank.
+  - A note after the heading that has a tab, and exactly as many fields as a record, gets a warning,
+    whatever its fields hold: `poolmerge: north.txt: line 3: skipped a note that looks like a record`.
+- Warnings go to standard error once the output is saved, in the input's order, and before any line
+  about a large entry. The exit code is 0, even if they can't be written. A file is named as it was
+  typed, with what a terminal would act on escaped as in a refusal.
 - A listing's last line is refused if it has no line feed, even if it's a note, and whatever else is
   wrong with it. A carriage return alone is no ending. A mistake on an earlier line is reported first.
 - A listing that's empty, or has only notes and blank lines, is refused for its missing heading, at

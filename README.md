@@ -31,6 +31,12 @@ Build it with `stet build -o tmp/poolmerge`, and then:
   in `Flat #2`, and a line of spaces isn't blank.
 - So if a record begins with `#`, write that as `\x23`. If it has no text and no references, write the
   line `\-`. `show` does both.
+- A record that's written with a plain `#`, such as parcel `#12`, is taken for a note and **left out**.
+  `pack` warns of each note after the heading that has a tab and as many fields as a record, and still
+  exits with 0. There's no warning where records have only one field.
+- An older listing, from before notes were allowed, may have such records, or empty lines that were
+  records. To mend it, run `show` again on its pooled files. Or change each `#` that begins a record
+  to `\x23`, and each of those empty lines to `\-`.
 - `--keep-together POOL` makes `merge` or `pack` fill the parts in that pool's order, like the volumes
   of an atlas, with all the records of an entry in one part. That may take more parts. An entry
   that's too large for one gets several of its own, and a line on standard error says which.

@@ -94,7 +94,7 @@ test "any listing that packs has the fingerprint of what was packed" (seed: u32)
 
   text.add(one_of(edit rng, ends))
   packed = pack.pack(text) catch _ { return }
-  expect listing_fingerprint(text) == fingerprint([packed])
+  expect listing_fingerprint(text) == fingerprint([packed.registry])
 }
 
 fn one_of(edit rng: random.Rng, texts: [Text]) -> Text { texts[rng.below(texts.size)] }

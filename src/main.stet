@@ -10,7 +10,7 @@ import ./format
 import ./index { Index }
 import ./listing
 import ./output { PoolLimit, are_good_inputs, is_output }
-import ./pack
+import ./pack { Packed }
 import ./routes { Route }
 import ./tables { Registry }
 
@@ -46,7 +46,7 @@ spec fn is_pack_of(parts: [List<u8>], file: cli.File, target: Output) -> Bool {
     path == file.path()
       and text.last() == '\n'
       and (any pack.pack(listed) returned packed {
-        listed == text and is_asked_for(parts, [packed], target)
+        listed == text and is_asked_for(parts, [packed.registry], target)
       })
       and any audit.listing_fingerprint(listed) returned expected {
         listed == text and audit.passes(parts, expected, target.max_entries) returned true
@@ -139,8 +139,8 @@ fn load_all(files: Files) -> List<Registry> {
   inputs
 }
 
-fn pack_file(file: cli.File) -> (Registry, Fingerprint) {
-  claim if succeeds { are_good_inputs([result.0]) }
+fn pack_file(file: cli.File) -> (Packed, Fingerprint) {
+  claim if succeeds { are_good_inputs([result.0.registry]) }
 
   contents = read_file(file)
   packed = pack.pack(contents) catch line {
@@ -207,7 +207,11 @@ fn save(parts: [List<u8>], folder: Path) {
   }
 }
 
-fn write_out(take inputs: List<Registry>, expected: Fingerprint, target: Output) {
+fn write_out(
+  take inputs: List<Registry>,
+  expected: Fingerprint,
+  target: Output,
+) -> List<LargeEntry> {
   proved require are_good_inputs(inputs)
 
   check_row_count(inputs)
@@ -222,7 +226,12 @@ fn write_out(take inputs: List<Registry>, expected: Fingerprint, target: Output)
   }
 
   save(parts, target.out.path())
-  for entry in large_entries { report_large(entry) }
+  large_entries
+}
+
+// The output is saved by now, so the run has succeeded even if this can't be written.
+fn warn(file: cli.File, warning: Str) {
+  io.print_error("poolmerge: {system.unquoted_line("{file.text()}: {warning}")}")
 }
 
 // A log would shorten the fields, or escape them otherwise than `show`, which leaves no tab in one.
@@ -242,15 +251,23 @@ fn check_row_count(inputs: [Registry], most: Int = u32.max_value()) {
 }
 
 fn run(command: Command) {
+  // A warning comes only once the output is saved, so it can't change what's saved.
+  claim before Stderr.write(_) { save returned _ }
+
   match command {
     :merge(files, target) => {
       inputs = load_all(files)
       expected = audit.fingerprint(inputs)
-      write_out(inputs, expected, target)
+      for entry in write_out(inputs, expected, target) { report_large(entry) }
     }
     :pack(file, target) => {
-      (packed, expected) = pack_file(file)
-      write_out([packed], expected, target)
+      (Packed { registry, lookalikes }, expected) = pack_file(file)
+      large_entries = write_out([registry], expected, target)
+      for line in lookalikes {
+        warn(file, "line {line}: skipped a note that looks like a record")
+      }
+
+      for entry in large_entries { report_large(entry) }
     }
     :show(files) => show(load_all(files))
     :locate(pool, files) => print_index(pool, files)
@@ -264,6 +281,9 @@ fn main() -> u8 {
     or not any cli.read<Options>(_, _, _, _, _) returned options {
       options.command is :merge(_, _) | :pack(_, _)
     }
+
+  // Once it's saved, the exit code is 0, whatever becomes of the warnings.
+  claim if save returned _ { result == 0 }
 
   options = cli.read<Options>("poolmerge") catch e { return cli.report(e) }
   run(options.command) catch e {

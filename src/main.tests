@@ -690,13 +690,18 @@ test "a record's number counts only records" with scenarios {
 }
 
 // Puts up to two before each line, and at the end. Some notes would be good lines without their #.
-fn with_notes(edit rng: random.Rng, text: Str) -> List<u8> {
+// Also returns the line numbers of those that copy a record with a tab, after the heading.
+fn with_notes(edit rng: random.Rng, text: Str, heading_size: Int) -> (List<u8>, List<Int>) {
   lines = text.lines()
-  var noted = List<u8>()
+  var noted = List<u8>(), lookalikes = List<Int>()
   for at in 0..=lines.size {
     for _ in 0..rng.below(3) {
       match rng.below(3) {
-        0 => noted.extend(concat(["#", lines[rng.below(lines.size)]]))
+        0 => {
+          copied = lines[rng.below(lines.size)]
+          noted.extend("#{copied}")
+          if at >= heading_size and copied.has('\t') { lookalikes.push(noted.lines().size) }
+        }
         1 => noted.extend(concat(["#", [0xff, '\r', '\\']]))
         else => {}
       }
@@ -707,7 +712,7 @@ fn with_notes(edit rng: random.Rng, text: Str) -> List<u8> {
     if lines.get(at) is some(line) { noted.extend("{line}\n") }
   }
 
-  noted
+  (noted, lookalikes)
 }
 
 test "notes and blank lines change no byte of what pack saves" (seed: u32) with scenarios {
@@ -717,12 +722,15 @@ test "notes and blank lines change no byte of what pack saves" (seed: u32) with 
     var text = listing.heading(model.registry_of(shape, []))
     for record in model.random_records(edit rng, shape, 20) { text.add(model.line_of(record)) }
     write_file("plain.txt", text)
-    write_file("noted.txt", with_notes(edit rng, text))
+    (noted, lookalikes) = with_notes(edit rng, text, shape.size)
+    write_file("noted.txt", noted)
+    warnings = lookalikes.map(line => skipped_note("noted.txt", line)).join("")
 
     limit = "--max-entries {1 + rng.below(8)}"
     for i, options in ["", " {limit}", " {limit} --keep-together t0"] {
-      expect run_command("pack noted.txt -o noted{i}{options}")
-        == run_command("pack plain.txt -o plain{i}{options}")
+      plain = run_command("pack plain.txt -o plain{i}{options}")
+      stderr = if plain.exit_code == 0 { warnings + plain.stderr } else { plain.stderr }
+      expect run_command("pack noted.txt -o noted{i}{options}") == CommandResult { ..plain, stderr }
       for number in 1..=read_parts("plain{i}").size + 1 {
         part = "part-{number.zero_pad(4)}.pool"
         expect read_file_bytes("noted{i}/{part}") == read_file_bytes("plain{i}/{part}")

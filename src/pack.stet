@@ -20,19 +20,22 @@ pub table Problem  | message: Str {
 
 pub data BadLine { number: Int, problem: Problem }
 
+// `lookalikes` has the line number of each note that may have been meant as a record.
+pub data Packed { registry: Registry, lookalikes: List<Int> }
+
 // The result's pools may be of any size. That they're sound is checked at the end, and the audit
 // compares its records with the listing.
-pub fn pack(listing: [u8]) -> Registry fails BadLine {
+pub fn pack(listing: [u8]) -> Packed fails BadLine {
   claim if succeeds {
-    is_sound(result) and format.has_valid_layout(tables_of(result))
+    is_sound(result.registry) and format.has_valid_layout(tables_of(result.registry))
   }
 
   claim if succeeds { listing.last() == '\n' }
 
   // There's one table or record for each line that's neither a note nor blank, and no more.
-  claim if succeeds { lines_for(result) == content_count(listing.lines()) }
+  claim if succeeds { lines_for(result.registry) == content_count(listing.lines()) }
 
-  var pools = List<Table>(), builder: Builder? = none
+  var pools = List<Table>(), builder: Builder? = none, lookalikes = List<Int>()
   lines = listing.lines()
   for i, line in lines {
     invariant if builder is not none { i < lines.size or listing.ends_with("\n") }
@@ -43,8 +46,10 @@ pub fn pack(listing: [u8]) -> Registry fails BadLine {
 
     {
       if i == lines.size - 1 and not listing.ends_with("\n") { fail Problem.no_ending }
-      if line.is_empty() or line.starts_with("#") { continue }
-      if edit builder is some(started) {
+      if line.is_empty() { continue }
+      if line.starts_with("#") {
+        if builder is some(started) and started.looks_like_record(line) { lookalikes.push(i + 1) }
+      } else if edit builder is some(started) {
         started.add_record(if line == empty_record { "" } else { line })
       } else if read_declaration(line, edit pools) is some(records) {
         builder = Builder.new(Registry { pools, records })
@@ -60,7 +65,7 @@ pub fn pack(listing: [u8]) -> Registry fails BadLine {
     panic("the listing was pooled wrongly")
   }
 
-  packed
+  Packed { registry: packed, lookalikes }
 }
 
 spec fn content_count(lines: [[u8]]) -> Int {
@@ -95,6 +100,22 @@ type Builder { registry: Registry, seen: List<Map<Row, u32>> }
 
 fn Builder.new(take layout: Registry) -> Builder {
   Builder { seen: List.filled(layout.pools.size, Map<Row, u32>()), registry: layout }
+}
+
+// If a record had just one field, every note would look like one. So there has to be a tab.
+fn Builder.looks_like_record(self, note: [u8]) -> Bool {
+  tabs = note.count(byte => byte == '\t')
+  tabs > 0 and fields_after(@registry.records, @registry.pools, tabs + 1) == 0
+}
+
+// Returns how many fields are left after a row of this table, or none if they're too few. That
+// stops early, since a layout's fields may be too many to count. The depth is at most the number of
+// pools.
+fn fields_after(table: Table, pools: [Table], fields: Int) -> Int? {
+  if fields == 0 { return none }
+  var left = fields - 1
+  for column in table.columns { left = try fields_after(pools[column.pool], pools, left) }
+  left
 }
 
 fn Builder.add_record(edit self, line: [u8]) fails Problem {

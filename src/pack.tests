@@ -8,7 +8,7 @@ test "a listing is pooled and sorted" {
   expected = model.values(["p1,Oak,York,state", "p\\2,Oak,Bath,", "A\t,Oak,York,state"])
   expect pack(
     "{heading}p1\tOak\tYork\tstate\r\np\\\\2\tOak\tBath\t\n\\x41\\x09\tOak\tYork\tstate\n"
-  ) == model.registry_of(model.parcels, expected)
+  ).registry == model.registry_of(model.parcels, expected)
 }
 
 test "packing undoes listing" (seed: u32) {
@@ -17,7 +17,7 @@ test "packing undoes listing" (seed: u32) {
   registry = model.registry_of(shape, model.random_records(edit rng, shape, 20))
   var text = listing.heading(registry).into_bytes()
   listing.write_records(registry, piece => text.extend(piece))
-  expect pack(text) == registry
+  expect pack(text).registry == registry
 }
 
 test "wherever a listing is cut, it's refused or gives its first records unchanged" (seed: u32) {
@@ -33,7 +33,7 @@ test "wherever a listing is cut, it's refused or gives its first records unchang
     cut = text[..size]
     whole_lines = cut.count(byte => byte == '\n')
     if cut.ends_with("\n") and whole_lines >= shape.size {
-      expect pack(cut) == model.registry_of(shape, records[..whole_lines - shape.size])
+      expect pack(cut).registry == model.registry_of(shape, records[..whole_lines - shape.size])
     } else {
       problem: Problem = if cut.ends_with("\n") { :bad_heading } else { :no_ending }
       expect pack(cut) fails BadLine { number: whole_lines + 1, problem }
@@ -48,7 +48,7 @@ test "a note may hold any bytes" (note: List<u8>) {
 
 test "only a # at the start makes a note, and only a line with nothing is blank" {
   texts: [Str] = ["a#", " #", " ", "\r", "\u{feff}#"]
-  expect pack("records t0\n{texts.join("\r\n")}\r\n")
+  expect pack("records t0\n{texts.join("\r\n")}\r\n").registry
     == model.registry_of([[]], model.values(texts))
   for line in texts + ["\t"] {
     expect pack("\n{line}\r\nrecords r\n") fails BadLine { number: 2, problem: :bad_heading }
@@ -74,7 +74,7 @@ test "any bytes survive a listing" (texts: List<List<u8>>) {
 
   var text = listing.heading(registry).into_bytes()
   listing.write_records(registry, piece => text.extend(piece))
-  expect pack(text) == registry
+  expect pack(text).registry == registry
 }
 
 test "a mistake is reported with its line" {
@@ -103,8 +103,8 @@ fn chain(pools: Int) -> Text {
 }
 
 test "the most pools and columns that a file can have" {
-  deepest = pack("{chain(255)}records r p254\nx{"\tx".repeat(255)}\n")
-  widest = pack("pool p\nrecords r{" p".repeat(255)}\nx{"\tx".repeat(255)}\n")
+  deepest = pack("{chain(255)}records r p254\nx{"\tx".repeat(255)}\n").registry
+  widest = pack("pool p\nrecords r{" p".repeat(255)}\nx{"\tx".repeat(255)}\n").registry
   for registry in [deepest, widest] { expect format.decode(format.encode(registry)) == registry }
 
   expect pack(chain(256)) fails BadLine { number: 256, problem: :too_many_pools }
@@ -112,4 +112,9 @@ test "the most pools and columns that a file can have" {
     problem: :too_many_columns,
     ..,
   }
+}
+
+test "a note is no record where a record has more fields than can be counted" {
+  doubling = List.filled_by(254, i => "pool p{i + 1} p{i} p{i}\n").join("")
+  expect pack("pool p0\n{doubling}records r p254\n#1\ta\n").lookalikes == []
 }

@@ -90,7 +90,19 @@ expect_exit 0 "$PROGRAM" merge many/* -o one
 sort plots > sorted
 "$PROGRAM" show one/* | sort | diff sorted -
 
+# A warning comes before the line about a large entry.
+printf '#3\tElm\tYork\tc\n' | cat long - > noted
+expect_exit 0 "$PROGRAM" pack noted -o warned --max-entries 1 --keep-together streets
+printf 'poolmerge: %s\n' 'noted: line 7: skipped a note that looks like a record' \
+  "too large for one part, so in parts 1 to 2: $street, York" | cmp - err
+
+# There are more warnings than a pipe holds, and its reader has gone.
+awk 'BEGIN { for (n = 0; n < 10000; n++) print "#" n "\tYork" }' | cat york - > hashes
+{ "$PROGRAM" pack hashes -o unread 2>&1 && echo 0 > code; } | true
+expect_text code 0
+
 if [ -w /dev/full ]; then
+  "$PROGRAM" pack hashes -o unwarned 2> /dev/full
   "$PROGRAM" pack long -o unheard --max-entries 1 --keep-together streets 2> /dev/full
   expect_exit 3 sh -c '"$PROGRAM" show one/* > /dev/full'
   expect_text err 'the output is incomplete'
