@@ -674,6 +674,14 @@ test "a line's number counts notes and blank lines" with scenarios {
   })
 }
 
+test "a note that ends with a lone carriage return is refused" with scenarios {
+  with_tool(() => {
+    start = "pool towns\nrecords parcels towns\n# York\r12\tYork"
+    expect_refused_listing("{start}\n13\tBath\n", 3, "a note can't hold a carriage return")
+    expect_refused_listing(start, 3, "the line has no ending, so the listing may be cut short")
+  })
+}
+
 test "a record's number counts only records" with scenarios {
   with_tool(() => {
     write_file("owned.txt", listing_of(owned_heading, [
