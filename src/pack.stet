@@ -35,6 +35,11 @@ pub fn pack(listing: [u8]) -> Packed fails BadLine {
   // There's one table or record for each line that's neither a note nor blank, and no more.
   claim if succeeds { lines_for(result.registry) == content_count(listing.lines()) }
 
+  // No line that's skipped has another within it, as an editor would show it.
+  claim if succeeds {
+    every line in listing.lines() { is_content(line) or not line.has('\r') }
+  }
+
   var pools = List<Table>(), builder: Builder? = none, lookalikes = List<Int>()
   lines = listing.lines()
   for i, line in lines {
@@ -68,9 +73,8 @@ pub fn pack(listing: [u8]) -> Packed fails BadLine {
   Packed { registry: packed, lookalikes }
 }
 
-spec fn content_count(lines: [[u8]]) -> Int {
-  lines.count(line => line.size > 0 and line[0] != '#')
-}
+spec fn is_content(line: [u8]) -> Bool { line.size > 0 and line[0] != '#' }
+spec fn content_count(lines: [[u8]]) -> Int { lines.count(line => is_content(line)) }
 
 spec fn lines_for(registry: Registry) -> Int { registry.pools.size + 1 + registry.records.size() }
 
