@@ -16,7 +16,8 @@ None.
    from what a killed run left behind.
 10. With `--keep-together`, if an entry's records fit in one file, they're all in one part. The rules
     above hold with that option too.
-11. Adding notes and blank lines to a listing changes no byte of what `pack` saves.
+11. Adding notes and blank lines to a listing changes no byte of what `pack` saves, unless a note
+    is refused for a carriage return.
 12. `pack` is no slower for allowing notes and blank lines, on a listing that has neither.
 13. A warning changes no byte of what's saved, and a run that saves nothing gives none.
 
@@ -69,6 +70,8 @@ None.
 - `pack` skips notes and blank lines anywhere in a listing, even before or inside the heading. Line
   numbers in messages count them.
   - A note is a line whose first byte is `#`. It may hold backslashes, and bytes that aren't UTF-8.
+  - A note that has a carriage return anywhere but in its CR LF ending is refused, with exit 1 and
+    `a note can't hold a carriage return`. In a record, a carriage return is text.
   - A blank line has nothing before its LF or CR LF. A line of spaces isn't blank.
   - A note after the heading that has a tab, and exactly as many fields as a record, gets a warning,
     whatever its fields hold: `poolmerge: north.txt: line 3: skipped a note that looks like a record`.

@@ -28,7 +28,8 @@ Build it with `stet build -o tmp/poolmerge`, and then:
   such text. src/listing.stet describes the text, and src/format.stet the binary format.
 - To write a note in a listing, begin a line with `#`, as in `# Surveyed in May`. `pack` skips notes
   and blank lines wherever they are, and doesn't save them. A `#` later in a line is ordinary text, as
-  in `Flat #2`, and a line of spaces isn't blank.
+  in `Flat #2`, and a line of spaces isn't blank. A note with a carriage return inside it is refused,
+  since it could hide the record after it.
 - So if a record begins with `#`, write that as `\x23`. If it has no text and no references, write the
   line `\-`. `show` does both.
 - A record that's written with a plain `#`, such as parcel `#12`, is taken for a note and **left out**.
@@ -80,7 +81,7 @@ listing says isn't proved, and is left to the audit below. These are proved too:
 - Parts are written in the documented format, and any good file is read as just what it holds.
 - `pack` saves nothing unless the listing's last byte is a line feed.
 - `pack` reads as many heading lines and records, in all, as there are lines that aren't notes or
-  blank.
+  blank. It saves nothing if a note has a carriage return other than that of a CR LF ending.
 - The program saves nothing but the folder that `--out` names, and only once the audit has passed.
 - `merge` and `pack` exit with 0 only if Stet's library reports that folder as saved. The library is
   told to sync it to disk, and never to replace a folder, even an empty one.

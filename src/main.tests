@@ -710,7 +710,7 @@ fn with_notes(edit rng: random.Rng, text: Str, heading_size: Int) -> (List<u8>, 
           noted.extend("#{copied}")
           if at >= heading_size and copied.has('\t') { lookalikes.push(noted.lines().size) }
         }
-        1 => noted.extend(concat(["#", [0xff, '\r', '\\']]))
+        1 => noted.extend(concat(["#", [0xff, '\\']]))
         else => {}
       }
 

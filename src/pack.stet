@@ -16,6 +16,7 @@ pub table Problem  | message: Str {
   too_many_fields  | "the record has too many fields"
   bad_escape       | `a backslash has to begin \\ or \xHH`
   no_ending        | "the line has no ending, so the listing may be cut short"
+  carriage_return  | "a note can't hold a carriage return"
 }
 
 pub data BadLine { number: Int, problem: Problem }
@@ -44,6 +45,7 @@ pub fn pack(listing: [u8]) -> Packed fails BadLine {
   lines = listing.lines()
   for i, line in lines {
     invariant if builder is not none { i < lines.size or listing.ends_with("\n") }
+    invariant every done in lines[..i] { is_content(done) or not done.has('\r') }
     invariant content_count(lines[..i]) == match builder {
       some(started) => lines_for(started.registry)
       none => pools.size
@@ -53,6 +55,7 @@ pub fn pack(listing: [u8]) -> Packed fails BadLine {
       if i == lines.size - 1 and not listing.ends_with("\n") { fail Problem.no_ending }
       if line.is_empty() { continue }
       if line.starts_with("#") {
+        if line.has('\r') { fail Problem.carriage_return }
         if builder is some(started) and started.looks_like_record(line) { lookalikes.push(i + 1) }
       } else if edit builder is some(started) {
         started.add_record(if line == empty_record { "" } else { line })

@@ -41,9 +41,31 @@ test "wherever a listing is cut, it's refused or gives its first records unchang
   }
 }
 
-test "a note may hold any bytes" (note: List<u8>) {
-  line = concat(["#", note.filter(byte => byte != '\n'), [0xff, '\\'], each("\n", "\r\n")])
+test "a note may hold any bytes but a carriage return" (note: List<u8>, place: u8) {
+  text = concat(["#", note.filter(byte => byte is not '\n' | '\r'), [0xff, '\\']])
+  line = concat([text, each("\n", "\r\n")])
   expect pack(concat([line, "records r\n", line, "a\n", line])) == pack("records r\na\n")
+
+  at = 1 + place % text.size
+  lines: List<Text> = ["pool p\n", "records r\n", "a\n"]
+  before = each(0..=lines.size)
+  expect pack(concat([
+    lines[..before].join(""),
+    text[..at],
+    "\r",
+    text[at..],
+    "\r\n",
+  ])) fails BadLine { number: before + 1, problem: :carriage_return }
+}
+
+test "a carriage return in a note is reported in its line's turn" {
+  expect pack("records r\na\tb\n#\r#\n") fails BadLine { number: 2, problem: :too_many_fields }
+  expect pack("records r\n#\r#\na\tb") fails BadLine { number: 2, problem: :carriage_return }
+}
+
+test "in a record, a carriage return is text" {
+  expect pack("records t0\na\r#b\n\r#\r\r\n").registry
+    == model.registry_of([[]], [["a\r#b"], ["\r#\r"]])
 }
 
 test "only a # at the start makes a note, and only a line with nothing is blank" {
