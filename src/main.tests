@@ -147,9 +147,12 @@ test "pack keeps every rule of the spec" (seed: u32) with scenarios {
   })
 }
 
-test "a file that's named twice gives its records twice" with scenarios {
+test "a file that's named twice gives its records twice, with a warning" with scenarios {
   with_tool(() => {
-    expect run_command("merge north north -o out") == CommandResult {}
+    expect run_command("merge north ./north -o out") == CommandResult {
+      stderr: "poolmerge: ./north: repeats north, so its records are saved again\n",
+    }
+
     expect read_file_bytes("out/part-0001.pool") == file_of(north + north)
   })
 }
