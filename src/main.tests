@@ -803,3 +803,45 @@ test "each line with a record's fields is saved or warned of, and no other is" (
     expect run_command("pack ./in.txt -o out") == refusal(3, "out: it already exists")
   })
 }
+
+fn repeats(file: Str, first: Str) -> Text {
+  "poolmerge: {file}: repeats {first}, so its records are saved again\n"
+}
+
+test "each input that repeats an earlier one is warned of, and no other is" (seed: u32)
+    with scenarios {
+  with_tool(() => {
+    var rng = random.new(seed)
+    shape = model.random_shape(edit rng)
+    records = model.random_records(edit rng, shape, 4)
+    more = model.random_records(edit rng, shape, 2)
+
+    // These are nearly the same, and may be just the same.
+    kinds = [
+      model.registry_of(shape, records),
+      model.registry_of(shape, records, deleted: more),
+      model.registry_of(shape, records + more),
+      model.registry_of(shape, more, deleted: records),
+      model.registry_of(shape, records.reversed()),
+      model.registry_of(shape, records + records),
+      model.registry_of(shape, [], deleted: records),
+    ]
+
+    inputs = List.filled_by(1 + rng.below(12), _ => kinds[rng.below(kinds.size)])
+    var names = "", stderr = ""
+    for i, input in inputs {
+      write_file("in{i}", format.encode(input))
+      names.add(" ./in{i}")
+      if input.records.size() > 0 and inputs[..i].find(input) is some(first) {
+        stderr.add(repeats("./in{i}", "./in{first}"))
+      }
+    }
+
+    expect run_command("merge{names} -o out") == CommandResult { stderr }
+    expect read_parts("out")
+      == [model.registry_of(shape, inputs.flat_map(input => model.records_of(input)))]
+
+    // Nothing is saved this time, so there's no warning.
+    expect run_command("merge{names} -o out") == refusal(3, "out: it already exists")
+  })
+}
