@@ -1,7 +1,9 @@
 # Notes
 
 ## Open questions
-None.
+- Should `merge` also warn of an input that has an earlier one's records in another order? The ticket
+  says "the same pools and records", for copies and links. That's read as the same contents, so today
+  such a file gets no warning.
 
 ## Rules that must always hold
 1. No record is lost or doubled: each one is in exactly one output file.
@@ -26,6 +28,9 @@ None.
   refer to, so no list of pools is built in.
 - Equal records are all kept, and only pool entries are deduplicated. So naming a file twice doubles
   its records.
+- `merge` warns of each input that has records, and the same pools and records as an earlier one. Unused
+  entries and the records' order count. It names that input and the first such one, as in
+  `poolmerge: ./a.pool: repeats a.pool, so its records are saved again`.
 - All inputs need the same layout: the same table names and references, in the same order.
 - A pool refers only to pools before it, so never to itself. A reference is never absent.
 - Pools are sorted by their texts' bytes, and then by each reference. Texts that differ in any byte,

@@ -24,6 +24,9 @@ Build it with `stet build -o tmp/poolmerge`, and then:
 
 - `merge FILE... -o FOLDER` creates the folder, with part-0001.pool and any further parts. It
   appears whole or not at all.
+- Equal records are all kept, so a file that's named twice has its records saved twice. `merge` warns
+  of an input that has the same pools and records as an earlier one, as a copy or a link does. A partial
+  overlap, such as last time's output among the districts, isn't noticed.
 - `show FILE...` prints records as tab-separated text, and `pack LISTING -o FOLDER` makes files from
   such text. src/listing.stet describes the text, and src/format.stet the binary format.
 - To write a note in a listing, begin a line with `#`, as in `# Surveyed in May`. `pack` skips notes

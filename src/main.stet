@@ -11,6 +11,7 @@ import ./index { Index }
 import ./listing
 import ./output { PoolLimit, are_good_inputs, is_output }
 import ./pack { Packed }
+import ./repeats { Repeat }
 import ./routes { Route }
 import ./tables { Registry }
 
@@ -258,7 +259,13 @@ fn run(command: Command) {
     :merge(files, target) => {
       inputs = load_all(files)
       expected = audit.fingerprint(inputs)
-      for entry in write_out(inputs, expected, target) { report_large(entry) }
+      repeated = repeats.find(inputs)
+      large_entries = write_out(inputs, expected, target)
+      for Repeat { input, first } in repeated {
+        warn(files[input], "repeats {files[first].text()}, so its records are saved again")
+      }
+
+      for entry in large_entries { report_large(entry) }
     }
     :pack(file, target) => {
       (Packed { registry, lookalikes }, expected) = pack_file(file)

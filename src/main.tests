@@ -55,14 +55,21 @@ fn read_parts(folder: Str) -> List<Registry> {
 
 // Runs a command whose inputs have these records, and checks its output against the spec. It's run
 // again with each pool kept together.
-fn expect_the_rules(command: Str, shape: model.Shape, all: [model.Value], limit: Int) {
+fn expect_the_rules(
+  command: Str,
+  shape: model.Shape,
+  all: [model.Value],
+  limit: Int,
+  warnings: Str = "",
+) {
   limited = "{command} --max-entries {limit}"
-  expect_output(run_command("{limited} -o out"), read_parts("out"), shape, all, limit, "")
+  expect_output(run_command("{limited} -o out"), read_parts("out"), shape, all, limit, warnings)
   for pool in 0..shape.size {
     result = run_command("{limited} -o by{pool} --keep-together t{pool}")
     parts = read_parts("by{pool}")
     if model.leads_to(shape, pool) {
-      expect_output(result, parts, shape, all, limit, expect_together(pool, parts, shape, limit))
+      stderr = "{warnings}{expect_together(pool, parts, shape, limit)}"
+      expect_output(result, parts, shape, all, limit, stderr)
     } else {
       expect result == refusal(2, "the records lead to no pool named t{pool}") and parts.is_empty()
     }
@@ -120,17 +127,17 @@ fn expect_output(
 
 test "a merge keeps every rule of the spec" (seed: u32) with scenarios {
   with_tool(() => {
-    var rng = random.new(seed), all = List<model.Value>(), names = ""
+    var rng = random.new(seed), all = List<model.Value>(), inputs = List<Registry>()
     shape = model.random_shape(edit rng)
-    for i in 0..=rng.below(4) {
+    for _ in 0..=rng.below(4) {
       records = model.random_records(edit rng, shape, 8)
       deleted = model.random_records(edit rng, shape, 3)
-      write_file("in{i}", format.encode(model.registry_of(shape, records, deleted)))
-      names.add(" in{i}")
+      inputs.push(model.registry_of(shape, records, deleted))
       all.extend(records)
     }
 
-    expect_the_rules("merge{names}", shape, all, 1 + rng.below(8))
+    (names, warnings) = write_inputs(inputs)
+    expect_the_rules("merge{names}", shape, all, 1 + rng.below(8), warnings)
   })
 }
 
@@ -804,8 +811,18 @@ test "each line with a record's fields is saved or warned of, and no other is" (
   })
 }
 
-fn repeats(file: Str, first: Str) -> Text {
-  "poolmerge: {file}: repeats {first}, so its records are saved again\n"
+// Returns the files' names for a command line, and the warnings that merging them has to give.
+fn write_inputs(inputs: [Registry]) -> (Text, Text) {
+  var names = "", warnings = ""
+  for i, input in inputs {
+    write_file("in{i}", format.encode(input))
+    names.add(" ./in{i}")
+    if input.records.size() > 0 and inputs[..i].find(input) is some(first) {
+      warnings.add("poolmerge: ./in{i}: repeats ./in{first}, so its records are saved again\n")
+    }
+  }
+
+  (names, warnings)
 }
 
 test "each input that repeats an earlier one is warned of, and no other is" (seed: u32)
@@ -828,15 +845,7 @@ test "each input that repeats an earlier one is warned of, and no other is" (see
     ]
 
     inputs = List.filled_by(1 + rng.below(12), _ => kinds[rng.below(kinds.size)])
-    var names = "", stderr = ""
-    for i, input in inputs {
-      write_file("in{i}", format.encode(input))
-      names.add(" ./in{i}")
-      if input.records.size() > 0 and inputs[..i].find(input) is some(first) {
-        stderr.add(repeats("./in{i}", "./in{first}"))
-      }
-    }
-
+    (names, stderr) = write_inputs(inputs)
     expect run_command("merge{names} -o out") == CommandResult { stderr }
     expect read_parts("out")
       == [model.registry_of(shape, inputs.flat_map(input => model.records_of(input)))]

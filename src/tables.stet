@@ -64,6 +64,11 @@ pub data Column { pool: Size, indexes: List<u32> = [] }
 
 pub data Table { name: Text, texts: Texts = Texts.new(), columns: List<Column> }
 
+// This order is only for finding tables that are equal. `compare` gives that of a pool's rows.
+pub Texts is Ordered
+pub Column is Ordered
+pub Table is Ordered
+
 pub fn Table.size(self) -> Size { @texts.count() }
 
 // One row of a table, for claims: its text, and its index in each column.

@@ -96,6 +96,12 @@ expect_exit 0 "$PROGRAM" pack noted -o warned --max-entries 1 --keep-together st
 printf 'poolmerge: %s\n' 'noted: line 7: skipped a note that looks like a record' \
   "too large for one part, so in parts 1 to 2: $street, York" | cmp - err
 
+# A copy and a link repeat the first file that has their contents.
+cp north/part-0001.pool copy
+ln -s copy link
+expect_exit 0 "$PROGRAM" merge south/* ./copy north/* link -o repeated
+printf 'poolmerge: %s: repeats ./copy, so its records are saved again\n' north/* link | cmp - err
+
 # There are more warnings than a pipe holds, and its reader has gone.
 awk 'BEGIN { for (n = 0; n < 10000; n++) print "#" n "\tYork" }' | cat york - > hashes
 { "$PROGRAM" pack hashes -o unread 2>&1 && echo 0 > code; } | true
@@ -103,6 +109,7 @@ expect_text code 0
 
 if [ -w /dev/full ]; then
   "$PROGRAM" pack hashes -o unwarned 2> /dev/full
+  "$PROGRAM" merge copy link -o unnoticed 2> /dev/full
   "$PROGRAM" pack long -o unheard --max-entries 1 --keep-together streets 2> /dev/full
   expect_exit 3 sh -c '"$PROGRAM" show one/* > /dev/full'
   expect_text err 'the output is incomplete'
