@@ -44,6 +44,27 @@ test "merge splits when a pool would overflow, and each file stands alone" with 
   })
 }
 
+test "office addresses don't scatter streets" with scenarios {
+  with_tool(() => {
+    heading: [Str] = [
+      "pool streets",
+      "pool owners streets",
+      "pool descriptions",
+      "records parcels streets owners descriptions",
+    ]
+
+    parcels: [Str] = [
+      "1,Ash,church,Hall,a", "2,Ash,state,Hall,b", "3,Elm,church,Hall,c", "4,Elm,state,Hall,d",
+      "5,Oak,church,Hall,e", "6,Oak,state,Hall,f",
+    ]
+
+    write_file("offices.txt", listing_of(heading, parcels))
+    expect run_command("pack offices.txt -o out --max-entries 4") == CommandResult {}
+    expect run_command("show out/part-0001.pool").stdout == listing_of(heading, parcels[..4])
+    expect run_command("show out/part-0002.pool").stdout == listing_of(heading, parcels[4..])
+  })
+}
+
 fn read_parts(folder: Str) -> List<Registry> {
   var parts = List<Registry>()
   while read_file_bytes("{folder}/part-{(parts.size + 1).zero_pad(4)}.pool") is some(file) {
