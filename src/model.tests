@@ -57,6 +57,17 @@ pub fn fits(shape: Shape, records: [Value], limit: Int) -> Bool {
   needed(shape, records).all(pool => pool.size <= limit)
 }
 
+// Returns each entry that a row leads to by way of these pools alone, with its pool.
+pub fn links(shape: Shape, table: Int, value: Value, pools: [Int]) -> List<(Int, Value)> {
+  var found = List<(Int, Value)>()
+  for i, part in references(shape, table, value) {
+    pool = shape[table][i]
+    if pools.has(pool) { found.append([(pool, part)] + links(shape, pool, part, pools)) }
+  }
+
+  found
+}
+
 // Returns the table that each of a row's fields is from, in the order that `show` prints them.
 fn tables_of_fields(shape: Shape, table: Int) -> List<Int> {
   [table] + shape[table].flat_map(pool => tables_of_fields(shape, pool))
@@ -125,4 +136,17 @@ pub fn random_records(edit rng: Rng, shape: Shape, most: Int) -> List<Value> {
   List.filled_by(rng.below(most + 1), _ => {
     List.filled_by(width(shape, shape.size - 1), _ => texts[rng.below(variety)])
   })
+}
+
+// Each pool gets a size of its own first, so a small one often refers to a larger one.
+pub fn random_pooled_records(edit rng: Rng, shape: Shape, most: Int) -> List<Value> {
+  var rows = List<List<Value>>()
+  for number, targets in shape {
+    largest = if number == shape.size - 1 or rng.chance(0.6) { most } else { 3 }
+    rows.push(List.filled_by(1 + rng.below(largest), row => {
+      ["{row}"] + targets.flat_map(pool => rows[pool][rng.below(rows[pool].size)])
+    }))
+  }
+
+  rows[shape.size - 1]
 }

@@ -45,18 +45,16 @@ test "records on one street stay together when it's another pool that overflows"
   expect rows_of_files(model.registry_of(model.parcels, records), 2) == [[0, 2], [1, 3]]
 }
 
-// Returns the rows of each group of records that are linked by entries of these pools.
+// Returns the rows of each group of records that are linked by way of these pools alone.
 fn linked_groups(shape: model.Shape, records: [model.Value], pools: [Int]) -> List<List<u32>> {
-  needs = records.map(record => model.needed(shape, [record]))
+  links = records.map(record => Set.of(model.links(shape, shape.size - 1, record, pools)))
   var groups = List<List<u32>>()
   for row in 0..records.size {
     if groups.any(group => group.has(u32(row))) { continue }
     var group: List<u32> = [u32(row)], at = 0
     while at < group.size {
       for other in 0..records.size {
-        if pools.any(pool => needs[group[at]][pool].any(entry => needs[other][pool].has(entry))) {
-          group.push_unique(u32(other))
-        }
+        if links[group[at]].has_any(links[other]) { group.push_unique(u32(other)) }
       }
 
       at += 1
@@ -89,7 +87,26 @@ test "records that are linked by shared entries stay together if they fit" (seed
   }
 
   rng.shuffle(edit records)
-  limit = 2 + rng.below(8)
+  expect_groups_kept(shape, records, 2 + rng.below(8))
+}
+
+// Parcels have a street, an owner and a description. Owners have an address, or two, or a town.
+const addressed: List<model.Shape> = [
+  [[], [0], [], [0, 1, 2]],
+  [[], [0], [1], [], [1, 2, 3]],
+  [[], [0], [1, 1], [], [2, 3, 1]],
+  [[], [0, 0], [0], [], [1, 2, 3]],
+  [[], [0, 0], [1], [2, 2], [3]],
+]
+
+test "a pool that gives way links no records by what it refers to" (seed: u32) {
+  var rng = random.new(seed)
+  for shape in addressed + [model.random_shape(edit rng)] {
+    expect_groups_kept(shape, model.random_pooled_records(edit rng, shape, 24), 2 + rng.below(10))
+  }
+}
+
+fn expect_groups_kept(shape: model.Shape, records: [model.Value], limit: Int) {
   if records.any(record => not fits(shape, [record], limit)) { return }
 
   files = rows_of_files(model.registry_of(shape, records), limit)
