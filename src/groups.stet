@@ -79,52 +79,65 @@ fn root_of(start: u32, edit parents: [u32]) -> u32 {
 // Joins groups that share entries which the graph left out, for as long as they fit in a file. So
 // the parcels of a street come together, and then the streets of a town.
 pub fn Groups.joined(take self, registry: Registry, limit: Int) -> Groups {
-  parents = List.filled_by(@count, group => u32(group))
-  var joiner = Joiner { limit, parents, pool_count: @pool_count, loads: take @loads }
-
-  // For each table that's been reached, and each of its rows, a group that needs the row.
-  var needed_by = List.filled(registry.pools.size, List<u32>())
-  needed_by.push(take @group_of)
-  for pool in largest_first(registry.pools) {
-    needed_by[pool] = joiner.join_by_entry(uses_of(pool, registry, needed_by))
+  var joiner = Joiner {
+    limit,
+    parents: List.filled_by(@count, group => u32(group)),
+    pool_count: @pool_count,
+    loads: take @loads,
+    linked_to: List.filled(registry.pools.size, List<u32>()),
   }
 
-  joiner.into_groups(needed_by.remove(registry.pools.size))
+  for pool in largest_first(registry.pools) {
+    uses = uses_of(pool, registry, joiner.linked_to, @group_of)
+    joiner.linked_to[pool] = List.filled(registry.pools[pool].size(), nobody)
+    for use in uses { joiner.link(pool, use.entry, use.group) }
+
+    // Only now does an owner's address link its parcels to that street.
+    for entry in 0..registry.pools[pool].size() { joiner.follow(pool, entry, registry.pools) }
+  }
+
+  joiner.into_groups(take @group_of)
 }
 
-// The fewer entries a pool has, the less it means to share one. A pool counts as no smaller than
-// those it refers to, so it comes before them.
+// The fewer entries a pool has, the less it means to share one.
 fn largest_first(pools: [Table]) -> List<Int> {
-  var sizes = List<Int>()
-  for pool in pools {
-    var size: Int = pool.size()
-    for column in pool.columns { size = max(size, sizes[column.pool]) }
-    sizes.push(size)
-  }
-
-  List.filled_by(pools.size, pool => pool).sorted_by(pool => (-sizes[pool], -pool))
+  List.filled_by(pools.size, pool => pool).sorted_by(pool => (-pools[pool].size(), -pool))
 }
 
 data Use { entry: u32, group: u32 }
 
-// Returns every reference to one pool, in the order of its entries.
-fn uses_of(pool: Int, registry: Registry, needed_by: [List<u32>]) -> List<Use> {
+const nobody = u32.max_value()
+
+// Returns the references to one pool from the rows that are linked to a group, in the order of its
+// entries.
+fn uses_of(pool: Int, registry: Registry, linked_to: [List<u32>], group_of: [u32]) -> List<Use> {
   var uses = List<Use>()
-  for number, table in registry.pools { add_uses(pool, table, needed_by[number], edit uses) }
-  add_uses(pool, registry.records, needed_by[registry.pools.size], edit uses)
+  for number, table in registry.pools { add_uses(pool, table, linked_to[number], edit uses) }
+  add_uses(pool, registry.records, group_of, edit uses)
   uses.sort_by_int(use => Int(use.entry))
   uses
 }
 
-fn add_uses(pool: Int, table: Table, needed_by: [u32], edit uses: List<Use>) {
+fn add_uses(pool: Int, table: Table, groups: [u32], edit uses: List<Use>) {
   for column in table.columns {
     if column.pool != pool { continue }
-    for row, entry in column.indexes { uses.push(Use { entry, group: needed_by[row] }) }
+    for row, group in groups {
+      if group != nobody { uses.push(Use { entry: column.indexes[row], group }) }
+    }
   }
 }
 
 // A union-find forest of groups. A root's row of `loads` is that of its whole tree.
-type Joiner { limit: Int, parents: List<u32>, pool_count: Size, loads: List<u32> }
+type Joiner {
+  limit: Int,
+  parents: List<u32>,
+  pool_count: Size,
+  loads: List<u32>,
+
+  // For each entry, a group that leads to it by way of the pools that have had their turn, or
+  // `nobody`. A pool's list is empty until its turn.
+  linked_to: List<List<u32>>,
+}
 
 fn Joiner.load_of(self, root: u32) -> [u32] { @loads.chunk(root, @pool_count) }
 
@@ -132,19 +145,22 @@ fn Joiner.largest_load_of(self, root: u32) -> u32 {
   @load_of(root).max() else panic("a graph has a pool")
 }
 
-// Joins the groups that use each entry, and returns for each entry one of those groups. The uses
-// are in order, and no entry is unused.
-fn Joiner.join_by_entry(edit self, uses: [Use]) -> List<u32> {
-  var needed_by = List<u32>()
-  for use in uses {
-    if use.entry == needed_by.size {
-      needed_by.push(use.group)
-    } else {
-      needed_by[use.entry] = @join(needed_by[use.entry], use.group)
-    }
-  }
+inline fn Joiner.link(edit self, pool: Int, entry: u32, group: u32) {
+  other = @linked_to[pool][entry]
+  @linked_to[pool][entry] = if other == nobody { group } else { @join(other, group) }
+}
 
-  needed_by
+// Links an entry's group to what the entry refers to, in the pools that have had their turn. The
+// depth is at most the number of pools.
+fn Joiner.follow(edit self, pool: Int, entry: Int, pools: [Table]) {
+  for column in pools[pool].columns {
+    group = @linked_to[pool][entry]
+    if group == nobody or @linked_to[column.pool].is_empty() { continue }
+    target = column.indexes[entry]
+    is_new = @linked_to[column.pool][target] == nobody
+    @link(column.pool, target, group)
+    if is_new { @follow(column.pool, target, pools) }
+  }
 }
 
 // Returns the joined group, or if they don't fit in one file, the one that has more room.

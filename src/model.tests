@@ -62,7 +62,9 @@ pub fn links(shape: Shape, table: Int, value: Value, pools: [Int]) -> List<(Int,
   var found = List<(Int, Value)>()
   for i, part in references(shape, table, value) {
     pool = shape[table][i]
-    if pools.has(pool) { found.append([(pool, part)] + links(shape, pool, part, pools)) }
+    if pools.has(pool) {
+      found.append([(pool, part)] + links(shape, pool, part, pools))
+    }
   }
 
   found
