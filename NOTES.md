@@ -22,6 +22,7 @@
     is refused for a carriage return.
 12. `pack` is no slower for allowing notes and blank lines, on a listing that has neither.
 13. A warning changes no byte of what's saved, and a run that saves nothing gives none.
+14. A street is kept whole before an owner category, even where the categories refer to streets.
 
 ## Other rules
 - The program's own file format is the registry's format. Each file declares its pools and what they
@@ -44,6 +45,8 @@
   - Records that are linked by shared entries stay in one file if they fit in one. Where they don't,
     links through the smallest pool give way first, so a street is kept whole before an owner
     category.
+  - Once a pool's links give way, nothing that it refers to links records through it either. So a
+    category's address doesn't link its parcels, though their file needs room for it.
   - Records that overflowing pools alone link into more than a file are divided by those pools alone.
 - For a given pool, a record belongs to the entry that it leads to, directly or through other pools.
   If it leads there in several ways, only the first counts, in the order that `show` prints its fields.

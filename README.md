@@ -115,7 +115,8 @@ and writes nothing. It's proved that they can't be skipped, and only tested that
   model, and test/large.py checks full-size pools with a reader and a writer of its own.
 - Without `--keep-together`, records that are linked by shared entries stay in one file, if they fit
   in one. If they don't, links through the smallest pool are ignored, then the next smallest, until
-  only pools that overflow are left. A group that's still too large is cut by a heuristic, and the
+  only pools that overflow are left. An ignored pool links nothing by what it refers to, such as an
+  owner category's address. A group that's still too large is cut by a heuristic, and the
   number of files isn't always the least possible.
 - With `--keep-together`, which entries share a part, the order of the parts, those that a large
   entry gets, and its line on standard error. They're compared with a plain model, as is all that

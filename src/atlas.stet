@@ -113,24 +113,16 @@ fn plan(registry: Registry, entry_of: [u32], entry_count: Size, limit: Int) -> (
   for entry in 0..entry_count {
     rows = members.of(entry)
     if rows.is_empty() { continue }
-    if not (is_open and hold_records(edit contents, graph, rows)) {
+    if not (is_open and contents.hold_records(rows)) {
       count += 1
       contents.release_from(0)
-      is_open = hold_records(edit contents, graph, rows)
+      is_open = contents.hold_records(rows)
     }
 
     volume_of[entry] = u32(count)
   }
 
   (volume_of, count)
-}
-
-fn hold_records(edit contents: Contents, graph: Graph, rows: [u32]) -> Bool {
-  for row in rows {
-    if not contents.hold_needs(graph.entry_count() + row) { return false }
-  }
-
-  true
 }
 
 fn split_volume(registry: Registry, rows: [u32], limit: Int) -> Volume {

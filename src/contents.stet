@@ -34,6 +34,15 @@ pub fn Contents.hold_needs(edit self, node: Int) -> Bool {
   true
 }
 
+// Does the same for each of these records.
+pub fn Contents.hold_records(edit self, rows: [u32]) -> Bool {
+  for row in rows {
+    if not @hold_needs(@graph.entry_count() + row) { return false }
+  }
+
+  true
+}
+
 // Takes out all but the first `kept` entries.
 pub fn Contents.release_from(edit self, kept: Size) {
   for entry in @held[kept..] {

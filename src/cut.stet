@@ -3,7 +3,7 @@
 // This is neighbor expansion, a heuristic from graph partitioning. A file starts with one record.
 // Then, of the entries that it holds, it takes the one with the fewest users still to be placed,
 // and brings those in too. So rare entries are finished in one file, and common ones are left for
-// last.
+// last. Only the graph's links are followed, though all that a record needs has to fit.
 import ./contents { Contents, Load }
 import ./graph { Graph, Node }
 
@@ -32,6 +32,7 @@ type Entry {
   first_user: Size = 0,  // Its unfinished users are among `users[first_user..end_of_users]`.
   end_of_users: Size = 0,
   waiting: Size = 0,  // How many they are. A record is finished when it's placed, an entry at 0.
+  reached_by: FileNumber = nowhere,
   followed_by: FileNumber = nowhere,
 }
 
@@ -46,7 +47,7 @@ type Cutter {
   frontier: List<Deque<Node>>,  // The file's entries, by the bit width of their `waiting`.
 }
 
-// Places these records, and any that are linked to them by shared entries. Others are left nowhere.
+// Places these records, and any that the graph links to them. Others are left nowhere.
 pub fn cut(graph: Graph, records: [u32], limit: Int) -> Placement fails RecordTooLarge {
   var cutter = Cutter.new(graph, limit), loads = List<Load>()
   for record in records {
@@ -69,7 +70,7 @@ pub fn cut(graph: Graph, records: [u32], limit: Int) -> Placement fails RecordTo
 fn Cutter.new(graph: Graph, limit: Int) -> Cutter {
   var entries = List.filled(graph.entry_count(), Entry {}), total = 0
   for node in 0..graph.node_count {
-    for need in graph.needs_of(node) { entries[need].waiting += 1 }
+    for need in graph.links_of(node) { entries[need].waiting += 1 }
   }
 
   for edit entry in entries {
@@ -80,7 +81,7 @@ fn Cutter.new(graph: Graph, limit: Int) -> Cutter {
 
   var users = List.filled(total, u32(0))
   for node in 0..graph.node_count {
-    for need in graph.needs_of(node) {
+    for need in graph.links_of(node) {
       users[entries[need].end_of_users] = u32(node)
       entries[need].end_of_users += 1
     }
@@ -172,12 +173,23 @@ fn Cutter.place(edit self, record: Int) -> Bool {
   @steps_left += steps_earned * (@contents.steps - steps_before)
   @file_of[record] = @file
   @finish(node)
-  for i in held_before..@contents.held.size { @add_to_frontier(@contents.held[i]) }
+  @reach(node)
   true
 }
 
+// Adds to the frontier what a node's links bring to the file. The depth is at most the number of
+// pools.
+fn Cutter.reach(edit self, node: Int) {
+  for need in @graph.links_of(node) {
+    if @entries[need].reached_by == @file { continue }
+    @entries[need].reached_by = @file
+    @add_to_frontier(need)
+    @reach(need)
+  }
+}
+
 fn Cutter.finish(edit self, node: Int) {
-  for need in @graph.needs_of(node) {
+  for need in @graph.links_of(node) {
     @entries[need].waiting -= 1
     waiting = @entries[need].waiting
     if waiting == 0 {

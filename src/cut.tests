@@ -43,6 +43,15 @@ test "an entry is still followed after many users that don't fit, if others betw
   expect cut_all(two_pools, records, 1).loads.size == 4
 }
 
+test "an owner's address doesn't lead a file to that street's records" {
+  // Shared descriptions chain the streets from a to f. The owner's office is on f.
+  lines: [Str] = [
+    "1,a,p", "2,b,p", "3,b,q", "4,c,q", "5,c,r", "6,d,r", "7,d,s", "8,e,s", "9,e,t", "10,f,t",
+  ]
+  records = model.values(lines).map(record => record + ["state", "f"])
+  expect cut_all([[], [], [0], [0, 1, 2]], records, 4).file_of == [1, 1, 1, 1, 1, 2, 2, 2, 2, 2]
+}
+
 test "a record that no file can hold is refused" {
   expect cut_all([[], [0, 0]], model.values(["1,a,a", "2,a,b"]), 1) fails RecordTooLarge {
     record: 1,

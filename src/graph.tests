@@ -23,3 +23,12 @@ test "a pool that fits is kept if it refers to one that doesn't" {
   expect graph.pool_of == [0, 0, 1]
   expect graph.needs_of(2) == [0, 1] and graph.needs_of(3) == [2]
 }
+
+test "only a way through overflowing pools is a link" {
+  // These are three towns, three streets, one owner whose office is on Hall, and two records.
+  records = model.values(["p,state,Hall,Ely,Ash,Bath", "q,state,Hall,Ely,Oak,York"])
+  graph = Graph.new(model.registry_of([[], [0], [1], [2, 1]], records), 2)
+  expect List.filled_by(graph.node_count, node => copy graph.links_of(node))
+    == [[], [], [], [0], [], [2], [], [3], [5]]
+  expect graph.needs_of(4) == [1] and graph.needs_of(6) == [4] and graph.needs_of(7) == [3, 6]
+}

@@ -1,8 +1,9 @@
 // Finds the groups of records that are linked by shared entries, directly or through other records.
 //
-// No two groups have an entry of the graph in common, so a file's load is the sum of its groups'
-// loads.
+// A file's load is at most the sum of its groups' loads. It's just that sum if the graph links
+// every need, since no two groups then have one of its entries in common.
 import ./graph { Graph, Node }
+import ./recount { Recount, Stage }
 import ./tables { Registry, Table }
 
 pub type Groups {
@@ -15,17 +16,31 @@ pub type Groups {
 // Returns how many entries of each of the graph's pools a group needs.
 pub fn Groups.load_of(self, group: Int) -> [u32] { @loads.chunk(group, @pool_count) }
 
-// The graph has to have at least one pool, and no unused entry, so that every record needs one.
+// Follows the graph's links, and counts only the entries that they lead to. The graph has to have
+// at least one pool, and no unused entry, so that every record needs one.
 pub fn Groups.new(graph: Graph) -> Groups {
+  // If the records refer directly to small pools alone, each is by itself and has nothing to count.
+  if graph.links_of(graph.entry_count()).is_empty() {
+    group_of = List.filled_by(graph.record_count(), record => u32(record))
+    return Groups {
+      count: group_of.size,
+      group_of,
+      pool_count: 1,
+      loads: List.filled(group_of.size, 0),
+    }
+  }
+
   var parents = link_entries(graph)
   count = number_trees(edit parents)
   var loads = List.filled(count * graph.pool_count(), u32(0))
   for entry, group in parents {
-    loads[Int(group) * graph.pool_count() + graph.pool_of[entry]] += 1
+    if graph.is_linked(entry) {
+      loads[Int(group) * graph.pool_count() + graph.pool_of[entry]] += 1
+    }
   }
 
   group_of = List.filled_by(graph.record_count(), record => {
-    parents[graph.needs_of(graph.entry_count() + record)[0]]
+    parents[graph.links_of(graph.entry_count() + record)[0]]
   })
 
   Groups { count, group_of, pool_count: graph.pool_count(), loads }
@@ -47,15 +62,19 @@ fn number_trees(edit parents: [u32]) -> Size {
   count
 }
 
-// Returns a union-find forest, with a tree for each group. A root is its own parent.
+// Returns a union-find forest, with a tree for each group. A root is its own parent. An entry
+// that no link leads to joins nothing, and is put in the first tree so that it makes no group.
 fn link_entries(graph: Graph) -> List<Node> {
-  var parents = List.filled_by(graph.entry_count(), entry => u32(entry))
+  var parents = List.filled_by(
+    graph.entry_count(),
+    entry => u32(if graph.is_linked(entry) { entry } else { 0 }),
+  )
   for node in 0..graph.node_count {
-    needs = graph.needs_of(node)
-    first = if node < graph.entry_count() { u32(node) } else { needs[0] }
-    for need in needs {
+    links = graph.links_of(node)
+    first = if node < graph.entry_count() { u32(node) } else { links[0] }
+    for link in links {
       a = root_of(first, edit parents)
-      b = root_of(need, edit parents)
+      b = root_of(link, edit parents)
       parents[max(a, b)] = min(a, b)
     }
   }
@@ -76,9 +95,10 @@ fn root_of(start: u32, edit parents: [u32]) -> u32 {
 
 // ## Joining groups
 
-// Joins groups that share entries which the graph left out, for as long as they fit in a file. So
-// the parcels of a street come together, and then the streets of a town.
-pub fn Groups.joined(take self, registry: Registry, limit: Int) -> Groups {
+// Joins groups that share entries which the graph doesn't link, for as long as they fit in a file.
+// So the parcels of a street come together, and then the streets of a town. The result's loads
+// count all that a group needs.
+pub fn Groups.joined(take self, registry: Registry, graph: Graph, limit: Int) -> Groups {
   var joiner = Joiner {
     limit,
     parents: List.filled_by(@count, group => u32(group)),
@@ -87,16 +107,22 @@ pub fn Groups.joined(take self, registry: Registry, limit: Int) -> Groups {
     linked_to: List.filled(registry.pools.size, List<u32>()),
   }
 
+  needs_recount = not graph.links_every_need()
+  var stages = List<Stage>()
   for pool in largest_first(registry.pools) {
     uses = uses_of(pool, registry, joiner.linked_to, @group_of)
     joiner.linked_to[pool] = List.filled(registry.pools[pool].size(), nobody)
     for use in uses { joiner.link(pool, use.entry, use.group) }
+    if needs_recount { joiner.add_stage(@group_of, edit stages) }
 
     // Only now does an owner's address link its parcels to that street.
     for entry in 0..registry.pools[pool].size() { joiner.follow(pool, entry, registry.pools) }
+    if needs_recount { joiner.add_stage(@group_of, edit stages) }
   }
 
-  joiner.into_groups(take @group_of)
+  if not needs_recount { return joiner.into_groups(take @group_of) }
+  Recount { group_of, loads } = recount.recount(graph, stages, limit)
+  Groups { count: loads.size / graph.pool_count(), group_of, pool_count: graph.pool_count(), loads }
 }
 
 // The fewer entries a pool has, the less it means to share one.
@@ -181,6 +207,13 @@ fn Joiner.join(edit self, one: u32, other: u32) -> u32 {
   }
 
   root
+}
+
+// Adds each record's present group, unless that's just as in the last stage. The largest pool
+// overflows and joins nothing, so the first stage has the groups as they were found.
+fn Joiner.add_stage(edit self, group_of: [u32], edit stages: List<Stage>) {
+  stage = group_of.map(group => root_of(group, edit @parents))
+  if stages.last() != stage { stages.push(stage) }
 }
 
 fn Joiner.into_groups(take self, take group_of: List<u32>) -> Groups {

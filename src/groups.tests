@@ -16,7 +16,17 @@ test "a full group doesn't keep the others on its streets apart" {
   ])
 
   registry = model.registry_of([[], [], [0, 1]], records)
-  groups = Groups.new(Graph.new(registry, 3)).joined(registry, 3)
+  graph = Graph.new(registry, 3)
+  groups = Groups.new(graph).joined(registry, graph, 3)
   expect groups.group_of == [0, 0, 0, 1, 0, 1, 0, 2, 2]
   expect groups.load_of(0) == [3] and groups.load_of(1) == [2] and groups.load_of(2) == [2]
+}
+
+test "an address that two streets need counts once, and may keep a third out" {
+  records = model.values(["1,Ash,state,Hall", "2,Elm,state,Hall", "3,Oak,state,Hall"])
+  registry = model.registry_of([[], [0], [0, 1]], records)
+  graph = Graph.new(registry, 3)
+  groups = Groups.new(graph).joined(registry, graph, 3)
+  expect groups.group_of[0] == groups.group_of[1]
+  expect groups.group_of.map(group => copy groups.load_of(group)) == [[3, 1], [3, 1], [2, 1]]
 }

@@ -67,7 +67,7 @@ fn assign(registry: Registry, limit: Int) -> List<List<u32>> {
 
   records = List.filled_by(registry.records.size(), row => u32(row))
   graph = Graph.new(registry, limit)
-  groups = Groups.new(graph).joined(registry, limit)
+  groups = Groups.new(graph).joined(registry, graph, limit)
   is_whole = List.filled_by(groups.count, group => groups.load_of(group).all(n => n <= limit))
   to_cut = records.filter(record => not is_whole[groups.group_of[record]])
   var placement = if to_cut.is_empty() {

@@ -150,3 +150,9 @@ test "the largest groups are placed first, which saves a file here" {
   registry = streets_of([("Ayr", 1), ("Bath", 1), ("Deal", 3), ("Hull", 3), ("York", 4)])
   expect rows_of_files(registry, 4) == [[8, 9, 10, 11], [0, 2, 3, 4], [1, 5, 6, 7]]
 }
+
+test "streets that leave room for one address fill their files" {
+  records = List.filled_by(24, street => model.values(["{street},{street},state,Hall"])[0])
+  files = rows_of_files(model.registry_of([[], [0], [0, 1]], records), 4)
+  expect files.map(rows => rows.size) == List.filled(8, 3)
+}

@@ -48,6 +48,10 @@ def test_wide_records():
     check_split(random.Random(1), [(4000, 0), (2000, 255)], limit=1000)
 
 
+def test_a_small_pool_of_wide_entries():
+    check_split(random.Random(4), [(4000, 0), (100, 255), (10_000, 1)], limit=1000)
+
+
 def test_any_layout():
     rng = random.Random(2)
     for depth in [1, 2, 3] * 3:
@@ -77,5 +81,6 @@ def test_a_million_entries():
 
 if __name__ == "__main__":
     test_wide_records()
+    test_a_small_pool_of_wide_entries()
     test_any_layout()
     test_a_million_entries()

@@ -1,0 +1,75 @@
+// Makes sure that groups fit, where a small pool refers to one that overflows.
+//
+// Groups are joined without counting the entries that they need only through a small pool, such as
+// the owners' addresses, since many groups may need the same one. So a group may turn out too
+// large. It's then taken apart, into the groups that it was last joined from.
+import ./contents { Contents }
+import ./graph { Graph }
+
+// For each record, the number of its group after one round of joining.
+pub type Stage = List<u32>
+
+// `loads` has a row for each group, and a column for each of the graph's pools.
+pub data Recount { group_of: List<u32>, loads: List<u32> }
+
+// The records that have to be cut are all in this group, whose load is given as just over the
+// limit.
+const too_large: u32 = 0
+
+// Each stage joins groups of the one before it. A group of any stage that fits in a file stays
+// whole.
+pub fn recount(graph: Graph, stages: [Stage], limit: Int) -> Recount {
+  var counter = Counter {
+    graph,
+    contents: Contents.new(graph, limit),
+    group_of: List.filled(graph.record_count(), too_large),
+    loads: List.filled(graph.pool_count(), u32(limit + 1)),
+  }
+
+  var records = List.filled_by(graph.record_count(), record => u32(record))
+  last = stages[stages.size - 1]
+  records.sort_by_int(record => Int(last[record]))
+  var overfull = List<[u32]>()
+  for group in records.chunks_by(record => last[record]) {
+    if counter.add_whole(group) { counter.end_group() } else { overfull.push(group) }
+  }
+
+  for group in overfull { counter.add_pieces(group, stages[..stages.size - 1]) }
+  counter.end_group()
+  Recount { group_of: counter.group_of, loads: counter.loads }
+}
+
+// `contents` has what the current group needs.
+type Counter { graph: read Graph, contents: Contents, group_of: List<u32>, loads: List<u32> }
+
+// Takes apart records that don't fit in a file. Each piece goes in the current group, or else
+// begins the next, or else is taken apart in turn. The depth is at most the number of stages.
+fn Counter.add_pieces(edit self, records: [u32], earlier: [Stage]) {
+  stage = earlier.last() else return
+  var sorted = copy records
+  sorted.sort_by_int(record => Int(stage[record]))
+  for piece in sorted.chunks_by(record => stage[record]) {
+    if @add_whole(piece) { continue }
+    @end_group()
+    if not @add_whole(piece) { @add_pieces(piece, earlier[..earlier.size - 1]) }
+  }
+}
+
+// Returns false, and changes nothing, if they don't all fit.
+fn Counter.add_whole(edit self, records: [u32]) -> Bool {
+  held_before = @contents.held.size
+  if not @contents.hold_records(records) {
+    @contents.release_from(held_before)
+    return false
+  }
+
+  group = u32(@loads.size / @graph.pool_count())
+  for record in records { @group_of[record] = group }
+  true
+}
+
+fn Counter.end_group(edit self) {
+  if @contents.held.is_empty() { return }
+  for count in @contents.load { @loads.push(u32(count)) }
+  @contents.release_from(0)
+}
