@@ -65,6 +65,22 @@ test "office addresses don't scatter streets" with scenarios {
   })
 }
 
+test "two districts that share a description take no more than two parts" with scenarios {
+  with_tool(() => {
+    heading: [Str] = ["pool streets", "pool descriptions", "records parcels streets descriptions"]
+    parcels: [Str] = [
+      "N-1,Ash,house", "N-2,Oak,barn", "N-3,Elm,barn", "N-4,Oak,house", "S-1,Pier,shed",
+      "S-2,Pier,hut", "S-3,Quay,house", "S-4,Pier,house",
+    ]
+
+    write_file("districts.txt", listing_of(heading, parcels))
+    expect run_command("pack districts.txt -o out --max-entries 3") == CommandResult {}
+    expect run_command("where streets out/part-0003.pool").exit_code == 2
+    expect run_command("show out/part-0001.pool").stdout == listing_of(heading, parcels[..4])
+    expect run_command("show out/part-0002.pool").stdout == listing_of(heading, parcels[4..])
+  })
+}
+
 fn read_parts(folder: Str) -> List<Registry> {
   var parts = List<Registry>()
   while read_file_bytes("{folder}/part-{(parts.size + 1).zero_pad(4)}.pool") is some(file) {

@@ -36,5 +36,21 @@ def test_office_addresses():
         assert (len(parts), parts_per_town(parts)) == (16, 1), (count, len(parts), parts_per_town(parts))
 
 
+def test_stock_descriptions():
+    # Each district has its own streets and descriptions, but a tenth of all parcels use 100 others.
+    rng = random.Random(1)
+
+    def parcel(district, n):
+        street = rng.randrange(50_000)
+        description = rng.randrange(100) if n % 10 == 0 else f"{rng.randrange(60_000)} of {district}"
+        return f"{n}\tStreet {street // 100}\tTown {street % 100} of {district}\tprivate\t{description}\n"
+
+    districts = [pack(f"district-{d}", "owners", (parcel(d, n) for n in range(500_000))) for d in range(8)]
+    run("merge", *(file for [file] in districts), "-o", "merged")
+    parts = sorted(glob.glob("merged/*"))
+    assert len(parts) == 8 and parts_per_town(parts) <= 2, (len(parts), parts_per_town(parts))
+
+
 if __name__ == "__main__":
     test_office_addresses()
+    test_stock_descriptions()
