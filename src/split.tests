@@ -125,6 +125,47 @@ fn expect_groups_kept(shape: model.Shape, records: [model.Value], limit: Int) {
   }
 }
 
+// The ticket's measure: each record joins the current file if it fits, or else begins the next.
+fn files_to_fill(shape: model.Shape, records: [model.Value], limit: Int) -> Int {
+  var files = 0, first = 0
+  for at in 0..records.size {
+    if at == 0 or not fits(shape, records[first..=at], limit) {
+      files += 1
+      first = at
+    }
+  }
+
+  files
+}
+
+test "records that have to be cut take no more files than filling in order would" (seed: u32) {
+  var rng = random.new(seed)
+  streets_and_descriptions: model.Shape = [[], [], [0, 1]]
+  for shape in addressed + [streets_and_descriptions, model.random_shape(edit rng)] {
+    // Records come a district at a time, and some of their texts are the district's own.
+    var records = List<model.Value>()
+    for district in 0..=rng.below(4) {
+      for record in model.random_pooled_records(edit rng, shape, 10) {
+        records.push(record.map(text => if text == "0" { text } else { "{text} of {district}" }))
+      }
+    }
+
+    limit = 2 + rng.below(8)
+    if records.any(record => not fits(shape, [record], limit)) { continue }
+
+    sizes = model.needed(shape, records).map(pool => pool.size)
+    overflowing = List.filled_by(sizes.size, pool => pool).filter(pool => sizes[pool] > limit)
+    to_cut = linked_groups(shape, records, overflowing)
+      .filter(group => not fits(shape, group.map(row => records[row]), limit))
+      .flatten()
+      .sorted()
+
+    files = rows_of_files(model.registry_of(shape, records), limit)
+    expect files.count(rows => rows.any(row => to_cut.has(row)))
+      <= files_to_fill(shape, to_cut.map(row => records[row]), limit)
+  }
+}
+
 // Makes a record for each street of each town.
 fn streets_of(towns: [(Str, Int)]) -> Registry {
   var records = List<model.Value>()
