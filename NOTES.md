@@ -23,6 +23,7 @@
 12. `pack` is no slower for allowing notes and blank lines, on a listing that has neither.
 13. A warning changes no byte of what's saved, and a run that saves nothing gives none.
 14. A street is kept whole before an owner category, even where the categories refer to streets.
+15. Records that have to be cut take no more parts than filling in order would.
 
 ## Other rules
 - The program's own file format is the registry's format. Each file declares its pools and what they
@@ -48,6 +49,8 @@
   - Once a pool's links give way, nothing that it refers to links records through it either. So a
     category's address doesn't link its parcels, though their file needs room for it.
   - Records that overflowing pools alone link into more than a file are divided by those pools alone.
+    These are the records that have to be cut. If it takes fewer parts, they fill one part after
+    another in the inputs' order. Groups that fit stay whole, and may need further parts.
 - For a given pool, a record belongs to the entry that it leads to, directly or through other pools.
   If it leads there in several ways, only the first counts, in the order that `show` prints its fields.
 - With `--keep-together POOL`, unless everything fits in one file:

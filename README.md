@@ -41,6 +41,9 @@ Build it with `stet build -o tmp/poolmerge`, and then:
 - An older listing, from before notes were allowed, may have such records, or empty lines that were
   records. To mend it, run `show` again on its pooled files. Or change each `#` that begins a record
   to `\x23`, and each of those empty lines to `\-`.
+- Records that are linked into more than a file holds have to be cut. They never take more parts than
+  filling one after another, in the inputs' order, would give them. But a plain split can still
+  scatter a town over many parts. To prevent that, use `--keep-together towns`.
 - `--keep-together POOL` makes `merge` or `pack` fill the parts in that pool's order, like the volumes
   of an atlas, with all the records of an entry in one part. That may take more parts. An entry
   that's too large for one gets several of its own, and a line on standard error says which.
@@ -116,8 +119,9 @@ and writes nothing. It's proved that they can't be skipped, and only tested that
 - Without `--keep-together`, records that are linked by shared entries stay in one file, if they fit
   in one. If they don't, links through the smallest pool are ignored, then the next smallest, until
   only pools that overflow are left. An ignored pool links nothing by what it refers to, such as an
-  owner category's address. A group that's still too large is cut by a heuristic, and the
-  number of files isn't always the least possible.
+  owner category's address.
+- Groups that are still too large are cut, into no more files than filling in order would take. The
+  number of files isn't always the least possible. test/towns.py tries both rules on millions of parcels.
 - With `--keep-together`, which entries share a part, the order of the parts, those that a large
   entry gets, and its line on standard error. They're compared with a plain model, as is all that
   `where` prints.

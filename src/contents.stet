@@ -34,10 +34,14 @@ pub fn Contents.hold_needs(edit self, node: Int) -> Bool {
   true
 }
 
-// Does the same for each of these records.
+// Adds all that these records need. Returns false, and adds nothing, if that doesn't fit.
 pub fn Contents.hold_records(edit self, rows: [u32]) -> Bool {
+  held_before = @held.size
   for row in rows {
-    if not @hold_needs(@graph.entry_count() + row) { return false }
+    if not @hold_needs(@graph.entry_count() + row) {
+      @release_from(held_before)
+      return false
+    }
   }
 
   true

@@ -4,6 +4,9 @@
 // Then, of the entries that it holds, it takes the one with the fewest users still to be placed,
 // and brings those in too. So rare entries are finished in one file, and common ones are left for
 // last. Only the graph's links are followed, though all that a record needs has to fit.
+//
+// A few entries that are shared everywhere can lead it astray. So the files are simply filled in
+// the records' order, if that takes fewer.
 import ./contents { Contents, Load }
 import ./graph { Graph, Node }
 
@@ -47,8 +50,32 @@ type Cutter {
   frontier: List<Deque<Node>>,  // The file's entries, by the bit width of their `waiting`.
 }
 
-// Places these records, and any that the graph links to them. Others are left nowhere.
+// Places these records, which have to include all that the graph links to them. Others are left
+// nowhere.
 pub fn cut(graph: Graph, records: [u32], limit: Int) -> Placement fails RecordTooLarge {
+  expanded = expand(graph, records, limit)
+  filled = fill_in_order(graph, records, limit)
+  if filled.loads.size < expanded.loads.size { filled } else { expanded }
+}
+
+fn fill_in_order(graph: Graph, records: [u32], limit: Int) -> Placement fails RecordTooLarge {
+  var contents = Contents.new(graph, limit), loads = List<Load>()
+  var file_of = List.filled(graph.record_count(), nowhere)
+  for record in records {
+    if not contents.hold_records([record]) {
+      loads.push(contents.load)
+      contents.release_from(0)
+      if not contents.hold_records([record]) { fail RecordTooLarge { record } }
+    }
+
+    file_of[record] = u32(loads.size + 1)
+  }
+
+  loads.push(contents.load)
+  Placement { file_of, loads }
+}
+
+fn expand(graph: Graph, records: [u32], limit: Int) -> Placement fails RecordTooLarge {
   var cutter = Cutter.new(graph, limit), loads = List<Load>()
   for record in records {
     if cutter.file_of[record] != nowhere { continue }

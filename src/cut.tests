@@ -1,9 +1,16 @@
 import random
 import ./model
 
-fn cut_all(shape: model.Shape, records: [model.Value], limit: Int) -> Placement {
+// This doesn't call `cut`, where one way could make up for a fault in the other.
+fn cut_all(
+  shape: model.Shape,
+  records: [model.Value],
+  limit: Int,
+  in_order: Bool = false,
+) -> Placement {
   graph = Graph.new(model.registry_of(shape, records), limit)
-  cut(graph, List.filled_by(records.size, i => u32(i)), limit)
+  rows = List.filled_by(records.size, i => u32(i))
+  if in_order { fill_in_order(graph, rows, limit) } else { expand(graph, rows, limit) }
 }
 
 // Each record has a street and a description.
@@ -53,9 +60,12 @@ test "an owner's address doesn't lead a file to that street's records" {
 }
 
 test "a record that no file can hold is refused" {
-  expect cut_all([[], [0, 0]], model.values(["1,a,a", "2,a,b"]), 1) fails RecordTooLarge {
-    record: 1,
-  }
+  expect cut_all(
+    [[], [0, 0]],
+    model.values(["1,a,a", "2,a,b"]),
+    1,
+    in_order: each(false, true),
+  ) fails RecordTooLarge { record: 1 }
 }
 
 // Whole groups are later put in the room that these loads leave, so a low one would overfill a
@@ -67,7 +77,7 @@ test "each file's load is just what its records need" (seed: u32) {
   limit = 4 + rng.below(3)
   if model.needed(shape, records)[0].size <= limit { return }
 
-  placement = cut_all(shape, records, limit)
+  placement = cut_all(shape, records, limit, in_order: each(false, true))
   expect placement.file_of.all(file => 1 <= file <= placement.loads.size)
   for at, load in placement.loads {
     var held = List<model.Value>()

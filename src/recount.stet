@@ -57,12 +57,7 @@ fn Counter.add_pieces(edit self, records: [u32], earlier: [Stage]) {
 
 // Returns false, and changes nothing, if they don't all fit.
 fn Counter.add_whole(edit self, records: [u32]) -> Bool {
-  held_before = @contents.held.size
-  if not @contents.hold_records(records) {
-    @contents.release_from(held_before)
-    return false
-  }
-
+  if not @contents.hold_records(records) { return false }
   group = u32(@loads.size / @graph.pool_count())
   for record in records { @group_of[record] = group }
   true
