@@ -807,6 +807,14 @@ test "a note that looks like a record is left out, with a warning" with scenario
 
     expect run_command("show out/part-0001.pool")
       == CommandResult { stdout: listing_of(heading, [lines[1], lines[3]]) }
+
+    part = "out/part-0001.pool"
+    expect run_command("merge {part} ./{part} -o twice") == CommandResult {
+      stderr: "poolmerge: ./{part}: repeats {part}, so its records are saved again\n",
+    }
+
+    expect run_command("show twice/part-0001.pool").stdout
+      == listing_of(heading, [lines[1], lines[3], lines[1], lines[3]])
   })
 }
 
