@@ -4,6 +4,9 @@
 - Should `merge` also warn of an input that has an earlier one's records in another order? The ticket
   says "the same pools and records", for copies and links. That's read as the same contents, so today
   such a file gets no warning.
+- Should a street come before an owner category even if the categories overflow, or are as many as the
+  streets? No pool's name is built in, so rule 14 goes by the pools' sizes, with or without addresses.
+  Today it holds where the categories fit in one file and are fewer than the streets.
 
 ## Rules that must always hold
 1. No record is lost or doubled: each one is in exactly one output file.

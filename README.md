@@ -91,6 +91,7 @@ listing says isn't proved, and is left to the audit below. These are proved too:
 - The program saves nothing but the folder that `--out` names, and only once the audit has passed.
 - `merge` and `pack` exit with 0 only if Stet's library reports that folder as saved. The library is
   told to sync it to disk, and never to replace a folder, even an empty one.
+- No warning is written before the folder is saved. Once it's saved, the exit code is 0.
 
 The proofs leave out two things, which are only tested. One is that a good input gets as far as
 saving, with no refusal, panic or endless loop. The other is that each part is then put in the
@@ -121,7 +122,8 @@ and writes nothing. It's proved that they can't be skipped, and only tested that
   only pools that overflow are left. An ignored pool links nothing by what it refers to, such as an
   owner category's address.
 - Groups that are still too large are cut, into no more files than filling in order would take. The
-  number of files isn't always the least possible. test/towns.py tries both rules on millions of parcels.
+  number of files isn't always the least possible. test/towns.py tries this rule and the one above on
+  millions of parcels.
 - With `--keep-together`, which entries share a part, the order of the parts, those that a large
   entry gets, and its line on standard error. They're compared with a plain model, as is all that
   `where` prints.
@@ -132,7 +134,9 @@ and writes nothing. It's proved that they can't be skipped, and only tested that
 - A pooled file that's truncated or has a flipped bit is refused. A listing has no checksum.
 - Which line and mistake are reported for a bad listing, and that one which is cut between records
   gives the earlier ones unchanged.
-- Adding notes and blank lines changes no byte of what `pack` saves.
+- Adding notes and blank lines changes no byte of what `pack` saves, if it accepts them.
+- Which notes and which inputs get a warning, its words and their order, and that a full or closed
+  standard error doesn't end the program.
 - What `show` prints, and that `pack` undoes it, even for records that look like notes or blank lines.
 - Each part is saved under its own name, and no existing file is changed. After a kill, a power cut
   or a disk failure, the output is whole or missing.

@@ -9,7 +9,7 @@
 // after the `records` line is a record: its text and then its references, each written in the same
 // way, with a tab (→) between fields. A field has \\ for a backslash, and \xHH for any byte.
 // Every line ends with LF or CR LF, even the last. A note, which is a line that begins with #, and
-// a blank line may come anywhere, and mean nothing.
+// a blank line may come anywhere, and mean nothing. A note has no CR but that of its ending.
 import ./tables { Registry, Table }
 
 // The line for a record that has no text and no references, and would otherwise be blank.
