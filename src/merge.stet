@@ -65,7 +65,6 @@ fn merge_round(take inputs: List<Registry>, first: ProofOnly<Registry>) -> List<
   var batches = in_batches(inputs, first)
   spec had = batches
   batches.parallel_each((at, edit batch) => {
-    invariant batches.size == had.size
     invariant every done in 0..at {
       batches[done].size == 1
         and are_tidy(batches[done], first)

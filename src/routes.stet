@@ -83,8 +83,6 @@ fn entries_from(registry: Registry, number: Size, columns: [Size]) -> (Size, Lis
   prove every row, index in column.indexes {
     follow(value_of(all, number, row), columns)
       == follow(value_of(all, column.pool, index), columns[1..])
-  } by {
-    value_is(all, number, row)
   }
 
   if columns.size == 1 { return (column.pool, column.indexes) }

@@ -143,7 +143,6 @@ proof fn starts_sound(inputs: [Registry], merged: Registry, maps: [List<List<u32
         column.pool < number and index < merged.pools[column.pool].size()
       }
     } by {
-      unfold is_merged(inputs, number, pool, maps)
       prove every i in 0..maps.size {
         every entry in 0..maps[i][number].size {
           if maps[i][number][entry] == place { index < merged.pools[column.pool].size() }
