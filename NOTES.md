@@ -1,13 +1,5 @@
 # Notes
 
-## Open questions
-- Should `merge` also warn of an input that has an earlier one's records in another order? The ticket
-  says "the same pools and records", for copies and links. That's read as the same contents, so today
-  such a file gets no warning.
-- Should a street come before an owner category even if the categories overflow, or are as many as the
-  streets? No pool's name is built in, so rule 14 goes by the pools' sizes, with or without addresses.
-  Today it holds where the categories fit in one file and are fewer than the streets.
-
 ## Rules that must always hold
 1. No record is lost or doubled: each one is in exactly one output file.
 2. A record reads the same after the merge as before, from its own output file alone.
@@ -25,7 +17,9 @@
     is refused for a carriage return.
 12. `pack` is no slower for allowing notes and blank lines, on a listing that has neither.
 13. A warning changes no byte of what's saved, and a run that saves nothing gives none.
-14. A street is kept whole before an owner category, even where the categories refer to streets.
+14. Links give way by the pools' sizes, never by their names. So a street is kept whole before an owner
+    category where the categories fit in one file and are fewer than the streets, even if the
+    categories refer to streets.
 15. Records that have to be cut take no more parts than filling in order would.
 
 ## Other rules
@@ -34,8 +28,8 @@
 - Equal records are all kept, and only pool entries are deduplicated. So naming a file twice doubles
   its records.
 - `merge` warns of each input that has records, and the same pools and records as an earlier one. Unused
-  entries and the records' order count. It names that input and the first such one, as in
-  `poolmerge: ./a.pool: repeats a.pool, so its records are saved again`.
+  entries count, and the same records in another order get no warning. It names that input and the first
+  such one, as in `poolmerge: ./a.pool: repeats a.pool, so its records are saved again`.
 - All inputs need the same layout: the same table names and references, in the same order.
 - A pool refers only to pools before it, so never to itself. A reference is never absent.
 - Pools are sorted by their texts' bytes, and then by each reference. Texts that differ in any byte,
