@@ -1,29 +1,29 @@
 // The entries of a file that's being filled. Each is counted once, however many records share it.
 import bitset { BitSet }
 import ./graph { Graph, Node }
-
-// For each pool of the graph, a number of entries.
-pub type Load = List<Int>
+import ./loads { Load }
 
 pub type Contents {
   graph: read Graph,
   limit: Int,
-  pub readonly load: Load,
+  counts: List<u32>,
   pub readonly held: List<Node> = [],  // in the order they were added
   is_held: BitSet = BitSet.new(),      // This is asked most often, and bits stay in the cache.
   pub readonly steps: Int = 0,         // How many needs have been looked at.
 }
 
 pub fn Contents.new(graph: Graph, limit: Int) -> Contents {
-  Contents { graph, limit, load: List.filled(graph.pool_count(), 0) }
+  Contents { graph, limit, counts: List.filled(graph.pool_count(), 0) }
 }
+
+pub fn Contents.load(self) -> Load { @counts }
 
 // Adds all that a node needs. Returns false if a pool fills up, and keeps what it added until then.
 pub fn Contents.hold_needs(edit self, node: Int) -> Bool {
   for need in @graph.needs_of(node) {
     @steps += 1
     if @is_held.has(need) { continue }
-    edit count = @load[@graph.pool_of[need]]
+    edit count = @counts[@graph.pool_of[need]]
     if count == @limit { return false }
     count += 1
     @is_held.add(need)
@@ -51,7 +51,7 @@ pub fn Contents.hold_records(edit self, rows: [u32]) -> Bool {
 pub fn Contents.release_from(edit self, kept: Size) {
   for entry in @held[kept..] {
     @is_held.remove(entry)
-    @load[@graph.pool_of[entry]] -= 1
+    @counts[@graph.pool_of[entry]] -= 1
   }
 
   @held.truncate(kept)

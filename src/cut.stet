@@ -7,8 +7,9 @@
 //
 // A few entries that are shared everywhere can lead it astray. So the files are simply filled in
 // the records' order, if that takes fewer.
-import ./contents { Contents, Load }
+import ./contents { Contents }
 import ./graph { Graph, Node }
+import ./loads { Loads }
 
 // How many users in a row may fail to fit before a file stops following an entry. Without this, an
 // entry that most records use would have them all tried for every file.
@@ -26,7 +27,7 @@ const look_ahead = 8
 pub type FileNumber = u32
 pub const nowhere: FileNumber = 0
 
-pub data Placement { file_of: List<FileNumber>, loads: List<Load> }
+pub data Placement { file_of: List<FileNumber>, loads: Loads }
 
 // The record needs more entries of one pool than a file may have.
 pub data RecordTooLarge { record: Size }
@@ -59,11 +60,11 @@ pub fn cut(graph: Graph, records: [u32], limit: Int) -> Placement fails RecordTo
 }
 
 fn fill_in_order(graph: Graph, records: [u32], limit: Int) -> Placement fails RecordTooLarge {
-  var contents = Contents.new(graph, limit), loads = List<Load>()
+  var contents = Contents.new(graph, limit), loads = Loads.new(graph.pool_count())
   var file_of = List.filled(graph.record_count(), nowhere)
   for record in records {
     if not contents.hold_records([record]) {
-      loads.push(contents.load)
+      loads.push(contents.load())
       contents.release_from(0)
       if not contents.hold_records([record]) { fail RecordTooLarge { record } }
     }
@@ -71,16 +72,17 @@ fn fill_in_order(graph: Graph, records: [u32], limit: Int) -> Placement fails Re
     file_of[record] = u32(loads.size + 1)
   }
 
-  loads.push(contents.load)
+  loads.push(contents.load())
   Placement { file_of, loads }
 }
 
 fn expand(graph: Graph, records: [u32], limit: Int) -> Placement fails RecordTooLarge {
-  var cutter = Cutter.new(graph, limit), loads = List<Load>()
+  var cutter = Cutter.new(graph, limit), loads = Loads.new(graph.pool_count())
   for record in records {
     if cutter.file_of[record] != nowhere { continue }
     if not cutter.place(record) {
-      loads.push(cutter.start_next_file())
+      loads.push(cutter.contents.load())
+      cutter.start_next_file()
       if not cutter.place(record) { fail RecordTooLarge { record } }
     }
 
@@ -90,7 +92,7 @@ fn expand(graph: Graph, records: [u32], limit: Int) -> Placement fails RecordToo
     }
   }
 
-  loads.push(cutter.contents.load)
+  loads.push(cutter.contents.load())
   Placement { file_of: cutter.file_of, loads }
 }
 
@@ -124,12 +126,9 @@ fn Cutter.new(graph: Graph, limit: Int) -> Cutter {
   }
 }
 
-// Returns the load of the file that it ends.
-fn Cutter.start_next_file(edit self) -> Load {
-  load = copy @contents.load
+fn Cutter.start_next_file(edit self) {
   @contents.release_from(0)
   @file += 1
-  load
 }
 
 fn Cutter.next_in_frontier(edit self) -> Node? {

@@ -1,4 +1,5 @@
 import random
+import ./loads { as_lists }
 import ./model
 
 // This doesn't call `cut`, where one way could make up for a fault in the other.
@@ -21,8 +22,9 @@ test "two clusters are parted at the record that links them" {
     "1,a,p", "2,c,r", "3,b,q", "4,d,s", "5,a,q", "6,c,s", "7,b,p", "8,d,r", "link,b,r",
   ])
 
-  expect cut_all(two_pools, records, 2)
-    == Placement { file_of: [1, 2, 1, 2, 1, 2, 1, 2, 3], loads: [[2, 2], [2, 2], [1, 1]] }
+  placement = cut_all(two_pools, records, 2)
+  expect placement.file_of == [1, 2, 1, 2, 1, 2, 1, 2, 3]
+  expect as_lists(placement.loads) == [[2, 2], [2, 2], [1, 1]]
 }
 
 test "records are followed through the entries of another pool" {
@@ -79,14 +81,14 @@ test "each file's load is just what its records need" (seed: u32) {
 
   placement = cut_all(shape, records, limit, in_order: each(false, true))
   expect placement.file_of.all(file => 1 <= file <= placement.loads.size)
-  for at, load in placement.loads {
+  for at, load in as_lists(placement.loads) {
     var held = List<model.Value>()
     for row, record in records {
       if placement.file_of[row] == at + 1 { held.push(record) }
     }
 
     expect not held.is_empty() and load.all(count => count <= limit)
-    expect load == model.needed(shape, held).map(pool => Int(pool.size))
+    expect load == model.needed(shape, held).map(pool => u32(pool.size))
   }
 }
 

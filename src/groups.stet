@@ -3,18 +3,14 @@
 // A file's load is at most the sum of its groups' loads. It's just that sum if the graph links
 // every need, since no two groups then have one of its entries in common.
 import ./graph { Graph, Node }
-import ./recount { Recount, Stage }
+import ./loads { Loads, fit_together, largest_count }
+import ./recount { Stage }
 import ./tables { Registry, Table }
 
-pub type Groups {
-  pub readonly count: Size,
-  pub readonly group_of: List<u32>,  // for each record
-  pool_count: Size,
-  loads: List<u32>,  // a row for each group, and a column for each pool
+pub data Groups {
+  group_of: List<u32>,  // for each record
+  loads: Loads,         // for each group
 }
-
-// Returns how many entries of each of the graph's pools a group needs.
-pub fn Groups.load_of(self, group: Int) -> [u32] { @loads.chunk(group, @pool_count) }
 
 // Follows the graph's links, and counts only the entries that they lead to. The graph has to have
 // at least one pool, and no unused entry, so that every record needs one.
@@ -22,28 +18,21 @@ pub fn Groups.new(graph: Graph) -> Groups {
   // If the records refer directly to small pools alone, each is by itself and has nothing to count.
   if graph.links_of(graph.entry_count()).is_empty() {
     group_of = List.filled_by(graph.record_count(), record => u32(record))
-    return Groups {
-      count: group_of.size,
-      group_of,
-      pool_count: 1,
-      loads: List.filled(group_of.size, 0),
-    }
+    return Groups { loads: Loads.new(pool_count: 0, size: group_of.size), group_of }
   }
 
   var parents = link_entries(graph)
   count = number_trees(edit parents)
-  var loads = List.filled(count * graph.pool_count(), u32(0))
+  var loads = Loads.new(graph.pool_count(), size: count)
   for entry, group in parents {
-    if graph.is_linked(entry) {
-      loads[Int(group) * graph.pool_count() + graph.pool_of[entry]] += 1
-    }
+    if graph.is_linked(entry) { loads.add_entry(group, graph.pool_of[entry]) }
   }
 
   group_of = List.filled_by(graph.record_count(), record => {
     parents[graph.links_of(graph.entry_count() + record)[0]]
   })
 
-  Groups { count, group_of, pool_count: graph.pool_count(), loads }
+  Groups { group_of, loads }
 }
 
 // Replaces each parent by the number of its tree, and returns how many trees there are. One pass
@@ -101,8 +90,7 @@ fn root_of(start: u32, edit parents: [u32]) -> u32 {
 pub fn Groups.joined(take self, registry: Registry, graph: Graph, limit: Int) -> Groups {
   var joiner = Joiner {
     limit,
-    parents: List.filled_by(@count, group => u32(group)),
-    pool_count: @pool_count,
+    parents: List.filled_by(@loads.size, group => u32(group)),
     loads: take @loads,
     linked_to: List.filled(registry.pools.size, List<u32>()),
   }
@@ -121,8 +109,7 @@ pub fn Groups.joined(take self, registry: Registry, graph: Graph, limit: Int) ->
   }
 
   if not needs_recount { return joiner.into_groups(take @group_of) }
-  Recount { group_of, loads } = recount.recount(graph, stages, limit)
-  Groups { count: loads.size / graph.pool_count(), group_of, pool_count: graph.pool_count(), loads }
+  recount.recount(graph, stages, limit)
 }
 
 // The fewer entries a pool has, the less it means to share one.
@@ -153,22 +140,15 @@ fn add_uses(pool: Int, table: Table, groups: [u32], edit uses: List<Use>) {
   }
 }
 
-// A union-find forest of groups. A root's row of `loads` is that of its whole tree.
+// A union-find forest of groups. A root's load is that of its whole tree.
 type Joiner {
   limit: Int,
   parents: List<u32>,
-  pool_count: Size,
-  loads: List<u32>,
+  loads: Loads,
 
   // For each entry, a group that leads to it by way of the pools that have had their turn, or
   // `nobody`. A pool's list is empty until its turn.
   linked_to: List<List<u32>>,
-}
-
-fn Joiner.load_of(self, root: u32) -> [u32] { @loads.chunk(root, @pool_count) }
-
-fn Joiner.largest_load_of(self, root: u32) -> u32 {
-  @load_of(root).max() else panic("a graph has a pool")
 }
 
 inline fn Joiner.link(edit self, pool: Int, entry: u32, group: u32) {
@@ -194,18 +174,13 @@ fn Joiner.join(edit self, one: u32, other: u32) -> u32 {
   a = root_of(one, edit @parents)
   b = root_of(other, edit @parents)
   if a == b { return a }
-  for pool, count in @load_of(a) {
-    if Int(count) + @load_of(b)[pool] > @limit {
-      return if @largest_load_of(a) <= @largest_load_of(b) { a } else { b }
-    }
+  if not fit_together(@loads.at(a), @loads.at(b), @limit) {
+    return if largest_count(@loads.at(a)) <= largest_count(@loads.at(b)) { a } else { b }
   }
 
   (root, child) = (min(a, b), max(a, b))
   @parents[child] = root
-  for pool in 0..@pool_count {
-    @loads[Int(root) * @pool_count + pool] += @load_of(child)[pool]
-  }
-
+  @loads.add_within(to: root, from: child)
   root
 }
 
@@ -217,12 +192,12 @@ fn Joiner.add_stage(edit self, group_of: [u32], edit stages: List<Stage>) {
 }
 
 fn Joiner.into_groups(take self, take group_of: List<u32>) -> Groups {
-  var loads = List<u32>()
+  var loads = Loads.new(@loads.pool_count)
   for group, parent in @parents {
-    if parent == group { loads.extend(@load_of(parent)) }
+    if parent == group { loads.push(@loads.at(parent)) }
   }
 
-  count = number_trees(edit @parents)
+  _ = number_trees(edit @parents)
   for edit group in group_of { group = @parents[group] }
-  Groups { count, group_of, pool_count: @pool_count, loads }
+  Groups { group_of, loads }
 }

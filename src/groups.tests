@@ -1,11 +1,12 @@
+import ./loads { as_lists }
 import ./model
 
 test "records are linked through other records, and through other pools" {
   // 1 and 2 share a town, and 2 and 4 a category. 3 has a street of the same name in another town.
   records = model.values(["1,Elm,Bath,a", "2,Oak,Bath,b", "3,Elm,Hull,c", "4,Ash,York,b"])
   groups = Groups.new(Graph.new(model.registry_of(model.parcels, records), 1))
-  expect groups.count == 2 and groups.group_of == [0, 0, 1, 0]
-  expect groups.load_of(0) == [2, 3, 2] and groups.load_of(1) == [1, 1, 1]
+  expect groups.group_of == [0, 0, 1, 0]
+  expect as_lists(groups.loads) == [[2, 3, 2], [1, 1, 1]]
 }
 
 test "a full group doesn't keep the others on its streets apart" {
@@ -19,7 +20,7 @@ test "a full group doesn't keep the others on its streets apart" {
   graph = Graph.new(registry, 3)
   groups = Groups.new(graph).joined(registry, graph, 3)
   expect groups.group_of == [0, 0, 0, 1, 0, 1, 0, 2, 2]
-  expect groups.load_of(0) == [3] and groups.load_of(1) == [2] and groups.load_of(2) == [2]
+  expect as_lists(groups.loads) == [[3], [2], [2]]
 }
 
 test "an address that two streets need counts once, and may keep a third out" {
@@ -28,5 +29,5 @@ test "an address that two streets need counts once, and may keep a third out" {
   graph = Graph.new(registry, 3)
   groups = Groups.new(graph).joined(registry, graph, 3)
   expect groups.group_of[0] == groups.group_of[1]
-  expect groups.group_of.map(group => copy groups.load_of(group)) == [[3, 1], [3, 1], [2, 1]]
+  expect groups.group_of.map(group => copy groups.loads.at(group)) == [[3, 1], [3, 1], [2, 1]]
 }

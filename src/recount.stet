@@ -5,12 +5,11 @@
 // large. It's then taken apart, into the groups that it was last joined from.
 import ./contents { Contents }
 import ./graph { Graph }
+import ./groups { Groups }
+import ./loads { Loads }
 
 // For each record, the number of its group after one round of joining.
 pub type Stage = List<u32>
-
-// `loads` has a row for each group, and a column for each of the graph's pools.
-pub data Recount { group_of: List<u32>, loads: List<u32> }
 
 // The records that have to be cut are all in this group, whose load is given as just over the
 // limit.
@@ -18,13 +17,15 @@ const too_large: u32 = 0
 
 // Each stage joins groups of the one before it. A group of any stage that fits in a file stays
 // whole.
-pub fn recount(graph: Graph, stages: [Stage], limit: Int) -> Recount {
+pub fn recount(graph: Graph, stages: [Stage], limit: Int) -> Groups {
   var counter = Counter {
     graph,
     contents: Contents.new(graph, limit),
     group_of: List.filled(graph.record_count(), too_large),
-    loads: List.filled(graph.pool_count(), u32(limit + 1)),
+    loads: Loads.new(graph.pool_count()),
   }
+
+  counter.loads.push(List.filled(graph.pool_count(), u32(limit + 1)))
 
   var records = List.filled_by(graph.record_count(), record => u32(record))
   last = stages[stages.size - 1]
@@ -36,11 +37,11 @@ pub fn recount(graph: Graph, stages: [Stage], limit: Int) -> Recount {
 
   for group in overfull { counter.add_pieces(group, stages[..stages.size - 1]) }
   counter.end_group()
-  Recount { group_of: counter.group_of, loads: counter.loads }
+  Groups { group_of: counter.group_of, loads: counter.loads }
 }
 
 // `contents` has what the current group needs.
-type Counter { graph: read Graph, contents: Contents, group_of: List<u32>, loads: List<u32> }
+type Counter { graph: read Graph, contents: Contents, group_of: List<u32>, loads: Loads }
 
 // Takes apart records that don't fit in a file. Each piece goes in the current group, or else
 // begins the next, or else is taken apart in turn. The depth is at most the number of stages.
@@ -58,13 +59,13 @@ fn Counter.add_pieces(edit self, records: [u32], earlier: [Stage]) {
 // Returns false, and changes nothing, if they don't all fit.
 fn Counter.add_whole(edit self, records: [u32]) -> Bool {
   if not @contents.hold_records(records) { return false }
-  group = u32(@loads.size / @graph.pool_count())
+  group = u32(@loads.size)
   for record in records { @group_of[record] = group }
   true
 }
 
 fn Counter.end_group(edit self) {
   if @contents.held.is_empty() { return }
-  for count in @contents.load { @loads.push(u32(count)) }
+  @loads.push(@contents.load())
   @contents.release_from(0)
 }

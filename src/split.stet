@@ -5,11 +5,11 @@
 part proofs/split
 
 import parallel
-import ./contents { Load }
 import ./cut { Placement, RecordTooLarge }
 import ./fitting { fit_in_one_file }
 import ./graph { Graph }
 import ./groups { Groups }
+import ./loads { Loads, fit_together, largest_count }
 import ./meaning {
   all_records, are_alike, is_tidy, is_within_limit, records_at, records_of, tables_of,
 }
@@ -68,10 +68,13 @@ fn assign(registry: Registry, limit: Int) -> List<List<u32>> {
   records = List.filled_by(registry.records.size(), row => u32(row))
   graph = Graph.new(registry, limit)
   groups = Groups.new(graph).joined(registry, graph, limit)
-  is_whole = List.filled_by(groups.count, group => groups.load_of(group).all(n => n <= limit))
+  is_whole = List.filled_by(groups.loads.size, group => groups.loads.at(group).all(n => n <= limit))
   to_cut = records.filter(record => not is_whole[groups.group_of[record]])
   var placement = if to_cut.is_empty() {
-    Placement { file_of: List.filled(records.size, cut.nowhere), loads: [] }
+    Placement {
+      file_of: List.filled(records.size, cut.nowhere),
+      loads: Loads.new(graph.pool_count()),
+    }
   } else {
     cut.cut(graph, to_cut, limit)
   }
@@ -110,31 +113,22 @@ fn place_whole_groups(
   groups: Groups,
   is_whole: [Bool],
   limit: Int,
-  edit loads: List<Load>,
+  edit loads: Loads,
 ) -> List<cut.FileNumber> {
-  var order = List.filled_by(groups.count, group => u32(group))
+  var order = List.filled_by(groups.loads.size, group => u32(group))
   order.retain(group => is_whole[group])
-  order.sort_by_int(group => -Int(groups.load_of(group).max() else panic("a graph has a pool")))
+  order.sort_by_int(group => -Int(largest_count(groups.loads.at(group))))
 
   // Files only get fuller, so the search resumes where it ended for the last group of the same
   // load.
-  var first_with_room = Map<List<u32>, Int>(), file_of = List.filled(groups.count, cut.nowhere)
+  var first_with_room = Map<List<u32>, Int>(), file_of = List.filled(groups.loads.size, cut.nowhere)
   for group in order {
-    needed = groups.load_of(group)
+    needed = groups.loads.at(group)
     edit at = first_with_room.get_or_insert(needed, 0)
-    while at < loads.size and not has_room(loads[at], needed, limit) { at += 1 }
-    if at == loads.size { loads.push(List.filled(needed.size, 0)) }
-    for pool, count in needed { loads[at][pool] += count }
+    while at < loads.size and not fit_together(loads.at(at), needed, limit) { at += 1 }
+    if at == loads.size { loads.push(needed) } else { loads.add(at, needed) }
     file_of[group] = u32(at + 1)
   }
 
   file_of
-}
-
-fn has_room(load: Load, needed: [u32], limit: Int) -> Bool {
-  for pool, count in needed {
-    if load[pool] + count > limit { return false }
-  }
-
-  true
 }
