@@ -54,6 +54,11 @@ type Cutter {
 // Places these records, which have to include all that the graph links to them. Others are left
 // nowhere.
 pub fn cut(graph: Graph, records: [u32], limit: Int) -> Placement fails RecordTooLarge {
+  if records.is_empty() {
+    file_of = List.filled(graph.record_count(), nowhere)
+    return Placement { file_of, loads: Loads.new(graph.pool_count()) }
+  }
+
   expanded = expand(graph, records, limit)
   filled = fill_in_order(graph, records, limit)
   if filled.loads.size < expanded.loads.size { filled } else { expanded }

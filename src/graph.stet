@@ -20,7 +20,7 @@ pub type Graph {
   pub readonly node_count: Size = 0,
   layers: List<Layer> = [],  // The last is for the records.
   needs: List<Node> = [],
-  unlinked: BitSet = BitSet.new(),  // The entries that no link leads to.
+  only_needed: BitSet = BitSet.new(),
 }
 
 pub fn Graph.new(registry: Registry, limit: Int) -> Graph {
@@ -38,7 +38,7 @@ pub fn Graph.new(registry: Registry, limit: Int) -> Graph {
   }
 
   graph.add_layer(registry.records, first_nodes, overflows)
-  if not graph.links_every_need() { graph.find_unlinked() }
+  if not graph.links_every_need() { graph.find_only_needed() }
   graph
 }
 
@@ -62,10 +62,10 @@ fn Graph.add_layer(edit self, table: Table, first_nodes: [Size?], overflows: [Bo
 }
 
 // A node's users come after it, so it's settled before its own links are read.
-fn Graph.find_unlinked(edit self) {
-  _ = @unlinked.add_range(0, @entry_count())
+fn Graph.find_only_needed(edit self) {
+  _ = @only_needed.add_range(0, @entry_count())
   for node in reverse 0..@node_count {
-    for at in 0..@links_of(node).size { @unlinked.remove(@needs_of(node)[at]) }
+    for at in 0..@links_of(node).size { @only_needed.remove(@needs_of(node)[at]) }
   }
 }
 
@@ -74,7 +74,9 @@ pub fn Graph.links_every_need(self) -> Bool {
   @layers.all(layer => layer.link_width == layer.width)
 }
 
-pub fn Graph.is_linked(self, node: Int) -> Bool { not @unlinked.has(node) }
+// Whether this is an entry that records need, but that no link leads to.
+pub fn Graph.is_only_needed(self, node: Int) -> Bool { @only_needed.has(node) }
+
 pub fn Graph.pool_count(self) -> Int { @layers.size - 1 }
 pub fn Graph.entry_count(self) -> Size { @pool_of.size }
 pub fn Graph.record_count(self) -> Int { @node_count - @entry_count() }
@@ -88,7 +90,7 @@ pub inline fn Graph.needs_of(self, node: Int) -> [Node] {
 
 // Returns those of a node's needs that are links.
 pub inline fn Graph.links_of(self, node: Int) -> [Node] {
-  @needs_of(node)[..if @is_linked(node) { @layer_of(node).link_width } else { 0 }]
+  @needs_of(node)[..if @is_only_needed(node) { 0 } else { @layer_of(node).link_width }]
 }
 
 inline fn Graph.layer_of(self, node: Int) -> Layer {

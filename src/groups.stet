@@ -2,84 +2,61 @@
 //
 // A file's load is at most the sum of its groups' loads. It's just that sum if the graph links
 // every need, since no two groups then have one of its entries in common.
-import ./graph { Graph, Node }
+import ./forest { Forest }
+import ./graph { Graph }
 import ./loads { Loads, fit_together, largest_count }
 import ./recount { Stage }
 import ./tables { Registry, Table }
 
 pub data Groups {
-  group_of: List<u32>,  // for each record
-  loads: Loads,         // for each group
+  group_of: List<u32?>,  // for each record, unless it has to be cut
+  loads: Loads,          // for each group
 }
 
-// Follows the graph's links, and counts only the entries that they lead to. The graph has to have
-// at least one pool, and no unused entry, so that every record needs one.
-pub fn Groups.new(graph: Graph) -> Groups {
-  // If the records refer directly to small pools alone, each is by itself and has nothing to count.
-  if graph.links_of(graph.entry_count()).is_empty() {
-    group_of = List.filled_by(graph.record_count(), record => u32(record))
-    return Groups { loads: Loads.new(pool_count: 0, size: group_of.size), group_of }
+// Returns the records that are in no group, in order.
+pub fn Groups.records_to_cut(self) -> List<u32> {
+  var records = List<u32>()
+  for record, group in @group_of {
+    if group is none { records.push(u32(record)) }
   }
 
-  var parents = link_entries(graph)
-  count = number_trees(edit parents)
+  records
+}
+
+// Puts every record in a group, however large. The loads count only the entries that links lead to.
+// The graph has to have at least one pool, and no unused entry.
+pub fn find(graph: Graph) -> Groups {
+  // If the records refer directly to small pools alone, each is by itself, with no pool to count.
+  if graph.links_of(graph.entry_count()).is_empty() {
+    return Groups {
+      group_of: List.filled_by(graph.record_count(), record => some(u32(record))),
+      loads: Loads.new(pool_count: 0, size: graph.record_count()),
+    }
+  }
+
+  (group_of_entry, count) = link_entries(graph).number_trees(root => not graph.is_only_needed(root))
   var loads = Loads.new(graph.pool_count(), size: count)
-  for entry, group in parents {
-    if graph.is_linked(entry) { loads.add_entry(group, graph.pool_of[entry]) }
+  for entry, number in group_of_entry {
+    if number is some(group) { loads.add_entry(group, graph.pool_of[entry]) }
   }
 
   group_of = List.filled_by(graph.record_count(), record => {
-    parents[graph.links_of(graph.entry_count() + record)[0]]
+    group_of_entry[graph.links_of(graph.entry_count() + record)[0]]
   })
 
   Groups { group_of, loads }
 }
 
-// Replaces each parent by the number of its tree, and returns how many trees there are. One pass
-// does it, since a parent comes before its children.
-fn number_trees(edit parents: [u32]) -> Size {
-  var count: Size = 0
-  for at in 0..parents.size {
-    if parents[at] == at {
-      parents[at] = u32(count)
-      count += 1
-    } else {
-      parents[at] = parents[parents[at]]
-    }
-  }
-
-  count
-}
-
-// Returns a union-find forest, with a tree for each group. A root is its own parent. An entry
-// that no link leads to joins nothing, and is put in the first tree so that it makes no group.
-fn link_entries(graph: Graph) -> List<Node> {
-  var parents = List.filled_by(
-    graph.entry_count(),
-    entry => u32(if graph.is_linked(entry) { entry } else { 0 }),
-  )
+// Returns a tree of entries for each group. An entry that's only needed is left by itself.
+fn link_entries(graph: Graph) -> Forest {
+  var forest = Forest.new(graph.entry_count())
   for node in 0..graph.node_count {
     links = graph.links_of(node)
     first = if node < graph.entry_count() { u32(node) } else { links[0] }
-    for link in links {
-      a = root_of(first, edit parents)
-      b = root_of(link, edit parents)
-      parents[max(a, b)] = min(a, b)
-    }
+    for link in links { forest.join(first, link) }
   }
 
-  parents
-}
-
-// Halves the path as it goes, which keeps later searches short.
-fn root_of(start: u32, edit parents: [u32]) -> u32 {
-  var at = start
-  while parents[at] != at {
-    parents[at] = parents[parents[at]]
-    at = parents[at]
-  }
-
-  at
+  forest
 }
 
 // ## Joining groups
@@ -90,16 +67,16 @@ fn root_of(start: u32, edit parents: [u32]) -> u32 {
 pub fn Groups.joined(take self, registry: Registry, graph: Graph, limit: Int) -> Groups {
   var joiner = Joiner {
     limit,
-    parents: List.filled_by(@loads.size, group => u32(group)),
+    forest: Forest.new(@loads.size),
     loads: take @loads,
-    linked_to: List.filled(registry.pools.size, List<u32>()),
+    linked_to: List.filled(registry.pools.size, List<u32?>()),
   }
 
   needs_recount = not graph.links_every_need()
   var stages = List<Stage>()
   for pool in largest_first(registry.pools) {
     uses = uses_of(pool, registry, joiner.linked_to, @group_of)
-    joiner.linked_to[pool] = List.filled(registry.pools[pool].size(), nobody)
+    joiner.linked_to[pool] = List.filled(registry.pools[pool].size(), none)
     for use in uses { joiner.link(pool, use.entry, use.group) }
     if needs_recount { joiner.add_stage(@group_of, edit stages) }
 
@@ -119,11 +96,9 @@ fn largest_first(pools: [Table]) -> List<Int> {
 
 data Use { entry: u32, group: u32 }
 
-const nobody = u32.max_value()
-
 // Returns the references to one pool from the rows that are linked to a group, in the order of its
 // entries.
-fn uses_of(pool: Int, registry: Registry, linked_to: [List<u32>], group_of: [u32]) -> List<Use> {
+fn uses_of(pool: Int, registry: Registry, linked_to: [List<u32?>], group_of: [u32?]) -> List<Use> {
   var uses = List<Use>()
   for number, table in registry.pools { add_uses(pool, table, linked_to[number], edit uses) }
   add_uses(pool, registry.records, group_of, edit uses)
@@ -131,11 +106,11 @@ fn uses_of(pool: Int, registry: Registry, linked_to: [List<u32>], group_of: [u32
   uses
 }
 
-fn add_uses(pool: Int, table: Table, groups: [u32], edit uses: List<Use>) {
+fn add_uses(pool: Int, table: Table, groups: [u32?], edit uses: List<Use>) {
   for column in table.columns {
     if column.pool != pool { continue }
-    for row, group in groups {
-      if group != nobody { uses.push(Use { entry: column.indexes[row], group }) }
+    for row, linked in groups {
+      if linked is some(group) { uses.push(Use { entry: column.indexes[row], group }) }
     }
   }
 }
@@ -143,27 +118,27 @@ fn add_uses(pool: Int, table: Table, groups: [u32], edit uses: List<Use>) {
 // A union-find forest of groups. A root's load is that of its whole tree.
 type Joiner {
   limit: Int,
-  parents: List<u32>,
+  forest: Forest,
   loads: Loads,
 
-  // For each entry, a group that leads to it by way of the pools that have had their turn, or
-  // `nobody`. A pool's list is empty until its turn.
-  linked_to: List<List<u32>>,
+  // For each entry, a group that leads to it by way of the pools that have had their turn. A pool's
+  // list is empty until its turn.
+  linked_to: List<List<u32?>>,
 }
 
 inline fn Joiner.link(edit self, pool: Int, entry: u32, group: u32) {
   other = @linked_to[pool][entry]
-  @linked_to[pool][entry] = if other == nobody { group } else { @join(other, group) }
+  @linked_to[pool][entry] = if other is some(earlier) { @join(earlier, group) } else { group }
 }
 
 // Links an entry's group to what the entry refers to, in the pools that have had their turn. The
 // depth is at most the number of pools.
 fn Joiner.follow(edit self, pool: Int, entry: Int, pools: [Table]) {
   for column in pools[pool].columns {
-    group = @linked_to[pool][entry]
-    if group == nobody or @linked_to[column.pool].is_empty() { continue }
+    group = @linked_to[pool][entry] else return
+    if @linked_to[column.pool].is_empty() { continue }
     target = column.indexes[entry]
-    is_new = @linked_to[column.pool][target] == nobody
+    is_new = @linked_to[column.pool][target] is none
     @link(column.pool, target, group)
     if is_new { @follow(column.pool, target, pools) }
   }
@@ -171,33 +146,38 @@ fn Joiner.follow(edit self, pool: Int, entry: Int, pools: [Table]) {
 
 // Returns the joined group, or if they don't fit in one file, the one that has more room.
 fn Joiner.join(edit self, one: u32, other: u32) -> u32 {
-  a = root_of(one, edit @parents)
-  b = root_of(other, edit @parents)
+  a = @forest.root_of(one)
+  b = @forest.root_of(other)
   if a == b { return a }
   if not fit_together(@loads.at(a), @loads.at(b), @limit) {
     return if largest_count(@loads.at(a)) <= largest_count(@loads.at(b)) { a } else { b }
   }
 
   (root, child) = (min(a, b), max(a, b))
-  @parents[child] = root
+  @forest.join(root, child)
   @loads.add_within(to: root, from: child)
   root
 }
 
 // Adds each record's present group, unless that's just as in the last stage. The largest pool
 // overflows and joins nothing, so the first stage has the groups as they were found.
-fn Joiner.add_stage(edit self, group_of: [u32], edit stages: List<Stage>) {
-  stage = group_of.map(group => root_of(group, edit @parents))
+fn Joiner.add_stage(edit self, group_of: [u32?], edit stages: List<Stage>) {
+  stage = group_of.map(group => @forest.root_of(group else panic("each was found a group")))
   if stages.last() != stage { stages.push(stage) }
 }
 
-fn Joiner.into_groups(take self, take group_of: List<u32>) -> Groups {
+// Leaves out the groups that are too large.
+fn Joiner.into_groups(take self, take group_of: List<u32?>) -> Groups {
   var loads = Loads.new(@loads.pool_count)
-  for group, parent in @parents {
-    if parent == group { loads.push(@loads.at(parent)) }
+  (number_of, _) = @forest.number_trees(root => {
+    fits = largest_count(@loads.at(root)) <= @limit
+    if fits { loads.push(@loads.at(root)) }
+    fits
+  })
+
+  for edit group in group_of {
+    if group is some(found) { group = number_of[found] }
   }
 
-  _ = number_trees(edit @parents)
-  for edit group in group_of { group = @parents[group] }
   Groups { group_of, loads }
 }

@@ -11,21 +11,15 @@ import ./loads { Loads }
 // For each record, the number of its group after one round of joining.
 pub type Stage = List<u32>
 
-// The records that have to be cut are all in this group, whose load is given as just over the
-// limit.
-const too_large: u32 = 0
-
 // Each stage joins groups of the one before it. A group of any stage that fits in a file stays
-// whole.
+// whole. One of the first stage that doesn't is left to be cut.
 pub fn recount(graph: Graph, stages: [Stage], limit: Int) -> Groups {
   var counter = Counter {
     graph,
     contents: Contents.new(graph, limit),
-    group_of: List.filled(graph.record_count(), too_large),
+    group_of: List.filled(graph.record_count(), none),
     loads: Loads.new(graph.pool_count()),
   }
-
-  counter.loads.push(List.filled(graph.pool_count(), u32(limit + 1)))
 
   var records = List.filled_by(graph.record_count(), record => u32(record))
   last = stages[stages.size - 1]
@@ -41,7 +35,7 @@ pub fn recount(graph: Graph, stages: [Stage], limit: Int) -> Groups {
 }
 
 // `contents` has what the current group needs.
-type Counter { graph: read Graph, contents: Contents, group_of: List<u32>, loads: Loads }
+type Counter { graph: read Graph, contents: Contents, group_of: List<u32?>, loads: Loads }
 
 // Takes apart records that don't fit in a file. Each piece goes in the current group, or else
 // begins the next, or else is taken apart in turn. The depth is at most the number of stages.

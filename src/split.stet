@@ -9,7 +9,7 @@ import ./cut { Placement, RecordTooLarge }
 import ./fitting { fit_in_one_file }
 import ./graph { Graph }
 import ./groups { Groups }
-import ./loads { Loads, fit_together, largest_count }
+import ./loads { fit_together, largest_count }
 import ./meaning {
   all_records, are_alike, is_tidy, is_within_limit, records_at, records_of, tables_of,
 }
@@ -65,27 +65,11 @@ fn assign(registry: Registry, limit: Int) -> List<List<u32>> {
   // No record is lost or doubled.
   claim if succeeds { lists_each_once(result, registry.records.size()) }
 
-  records = List.filled_by(registry.records.size(), row => u32(row))
   graph = Graph.new(registry, limit)
-  groups = Groups.new(graph).joined(registry, graph, limit)
-  is_whole = List.filled_by(groups.loads.size, group => groups.loads.at(group).all(n => n <= limit))
-  to_cut = records.filter(record => not is_whole[groups.group_of[record]])
-  var placement = if to_cut.is_empty() {
-    Placement {
-      file_of: List.filled(records.size, cut.nowhere),
-      loads: Loads.new(graph.pool_count()),
-    }
-  } else {
-    cut.cut(graph, to_cut, limit)
-  }
-
-  file_of_group = place_whole_groups(groups, is_whole, limit, edit placement.loads)
-  file_of = List.filled_by(records.size, record => {
-    group = groups.group_of[record]
-    if is_whole[group] { file_of_group[group] } else { placement.file_of[record] }
-  })
-
-  rows_by_file(file_of, placement.loads.size)
+  whole = groups.find(graph).joined(registry, graph, limit)
+  var placement = cut.cut(graph, whole.records_to_cut(), limit)
+  place_groups(whole, limit, edit placement)
+  rows_by_file(placement.file_of, placement.loads.size)
 }
 
 spec fn copies(files: [List<u32>], record: Int) -> Int {
@@ -108,27 +92,24 @@ pub fn rows_by_file(file_of: [cut.FileNumber], file_count: Size) -> List<List<u3
   files
 }
 
-// Puts each group in the first file that has room, largest first, and returns each group's file.
-fn place_whole_groups(
-  groups: Groups,
-  is_whole: [Bool],
-  limit: Int,
-  edit loads: Loads,
-) -> List<cut.FileNumber> {
+// Puts each group in the first file that has room, largest first.
+fn place_groups(groups: Groups, limit: Int, edit placement: Placement) {
   var order = List.filled_by(groups.loads.size, group => u32(group))
-  order.retain(group => is_whole[group])
   order.sort_by_int(group => -Int(largest_count(groups.loads.at(group))))
 
   // Files only get fuller, so the search resumes where it ended for the last group of the same
   // load.
-  var first_with_room = Map<List<u32>, Int>(), file_of = List.filled(groups.loads.size, cut.nowhere)
+  var first_with_room = Map<List<u32>, Int>(), file_of_group = List.filled(order.size, cut.nowhere)
+  edit files = placement.loads
   for group in order {
     needed = groups.loads.at(group)
     edit at = first_with_room.get_or_insert(needed, 0)
-    while at < loads.size and not fit_together(loads.at(at), needed, limit) { at += 1 }
-    if at == loads.size { loads.push(needed) } else { loads.add(at, needed) }
-    file_of[group] = u32(at + 1)
+    while at < files.size and not fit_together(files.at(at), needed, limit) { at += 1 }
+    if at == files.size { files.push(needed) } else { files.add(at, needed) }
+    file_of_group[group] = u32(at + 1)
   }
 
-  file_of
+  for record, number in groups.group_of {
+    if number is some(group) { placement.file_of[record] = file_of_group[group] }
+  }
 }
