@@ -69,7 +69,7 @@ fn Graph.find_only_needed(edit self) {
   }
 }
 
-// This is false if a pool that fits refers to one that overflows.
+// This is false if a pool that fits refers to one that overflows, as owners may to their addresses.
 pub fn Graph.links_every_need(self) -> Bool {
   @layers.all(layer => layer.link_width == layer.width)
 }

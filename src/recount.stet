@@ -1,4 +1,4 @@
-// Makes sure that groups fit, where a small pool refers to one that overflows.
+// Counts all that each joined group needs, and keeps the groups that fit in a file.
 //
 // Groups are joined without counting the entries that they need only through a small pool, such as
 // the owners' addresses, since many groups may need the same one. So a group may turn out too
@@ -6,14 +6,20 @@
 import ./contents { Contents }
 import ./graph { Graph }
 import ./groups { Groups }
+import ./joining { Joined, Stage }
 import ./loads { Loads }
 
-// For each record, the number of its group after one round of joining.
-pub type Stage = List<u32>
+// A group that fitted in a file at any stage of the joining stays whole. The records of one that
+// never did are left to be cut.
+pub fn groups_that_fit(take joined: Joined, graph: Graph, limit: Int) -> Groups {
+  // This only saves time. The loads have left nothing out, so a recount would give the same groups.
+  if graph.links_every_need() { return joined.into_groups(limit) }
 
-// Each stage joins groups of the one before it. A group of any stage that fits in a file stays
-// whole. One of the first stage that doesn't is left to be cut.
-pub fn recount(graph: Graph, stages: [Stage], limit: Int) -> Groups {
+  recount(graph, joined.into_stages(), limit)
+}
+
+// Each stage joins groups of the one before it.
+fn recount(graph: Graph, stages: [Stage], limit: Int) -> Groups {
   var counter = Counter {
     graph,
     contents: Contents.new(graph, limit),

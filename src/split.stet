@@ -1,7 +1,15 @@
-// Decides which records go in which output file.
+// Decides which records go in which output file, when a pool is too large for one.
 //
-// A group of records that are linked by shared entries goes in one file, if it fits in one. Larger
-// groups are cut first, and the others then fill the room that's left, and further files.
+// A split has these steps. `assign` takes the first six, and `split` the last.
+// 1. graph.stet lists the entries that each record needs, as far as they can make a file overflow.
+//    A need that's reached through overflowing pools alone is a link.
+// 2. groups.stet finds the groups of records that links hold together.
+// 3. joining.stet joins groups that share other entries, while their loads fit in a file. The
+//    largest pool goes first, so links through the smallest are the first to give way.
+// 4. recount.stet keeps the groups that fit when all of their needs are counted.
+// 5. cut.stet divides the records that are left in no group among the first files.
+// 6. `place_groups` puts each group whole in the room that's left, or in a further file.
+// 7. prune.stet gives each file just the entries that its records need.
 part proofs/split
 
 import parallel
@@ -9,11 +17,13 @@ import ./cut { Placement, RecordTooLarge }
 import ./fitting { fit_in_one_file }
 import ./graph { Graph }
 import ./groups { Groups }
+import ./joining
 import ./loads { fit_together, largest_count }
 import ./meaning {
   all_records, are_alike, is_tidy, is_within_limit, records_at, records_of, tables_of,
 }
 import ./prune
+import ./recount
 import ./tables { Registry }
 
 // Returns the contents of each file. The heuristics in `assign` only propose. What they say of the
@@ -66,7 +76,9 @@ fn assign(registry: Registry, limit: Int) -> List<List<u32>> {
   claim if succeeds { lists_each_once(result, registry.records.size()) }
 
   graph = Graph.new(registry, limit)
-  whole = groups.find(graph).joined(registry, graph, limit)
+  linked = groups.find(graph)
+  joined = joining.join(linked, registry, limit)
+  whole = recount.groups_that_fit(joined, graph, limit)
   var placement = cut.cut(graph, whole.records_to_cut(), limit)
   place_groups(whole, limit, edit placement)
   rows_by_file(placement.file_of, placement.loads.size)
@@ -92,7 +104,8 @@ pub fn rows_by_file(file_of: [cut.FileNumber], file_count: Size) -> List<List<u3
   files
 }
 
-// Puts each group in the first file that has room, largest first.
+// Puts each group in the first file that has room, largest first. Loads are simply added up, so an
+// entry that two groups need is counted twice.
 fn place_groups(groups: Groups, limit: Int, edit placement: Placement) {
   var order = List.filled_by(groups.loads.size, group => u32(group))
   order.sort_by_int(group => -Int(largest_count(groups.loads.at(group))))
