@@ -20,9 +20,14 @@ pub fn Forest.root_of(edit self, node: u32) -> u32 {
 }
 
 pub inline fn Forest.join(edit self, one: u32, other: u32) {
-  a = @root_of(one)
-  b = @root_of(other)
-  @parents[max(a, b)] = min(a, b)
+  _ = @join_roots(@root_of(one), @root_of(other))
+}
+
+// Returns the one that's still a root, and then the one that has become its child.
+pub inline fn Forest.join_roots(edit self, a: u32, b: u32) -> (u32, u32) {
+  (root, child) = (min(a, b), max(a, b))
+  @parents[child] = root
+  (root, child)
 }
 
 // Asks of each root in order whether its tree is wanted, and numbers those that are. Returns the

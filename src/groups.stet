@@ -49,7 +49,9 @@ fn link_entries(graph: Graph) -> Forest {
   for node in 0..graph.node_count {
     links = graph.links_of(node)
     first = if node < graph.entry_count() { u32(node) } else { links[0] }
-    for link in links { forest.join(first, link) }
+    for link in links {
+      if link != first { forest.join(first, link) }
+    }
   }
 
   forest

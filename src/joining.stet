@@ -35,6 +35,8 @@ pub fn join(take found: Groups, registry: Registry, limit: Int) -> Joined {
     for use in uses { joiner.link(pool, use.entry, use.group) }
     joiner.end_round()
 
+    if registry.pools[pool].columns.is_empty() { continue }
+
     // Only now does an owner's address link its parcels to that street.
     for entry in 0..size { joiner.follow(pool, entry, registry.pools) }
     joiner.end_round()
@@ -73,7 +75,7 @@ pub fn Joined.into_stages(take self) -> List<Stage> {
   var stages: List<Stage> = [@group_of.map(group => group else panic("each record has a group"))]
   var forest = Forest.new(@loads.size)
   for round in @rounds {
-    for Join { root, child } in round { forest.join(root, child) }
+    for Join { root, child } in round { _ = forest.join_roots(root, child) }
     stages.push(stages[stages.size - 1].map(group => forest.root_of(group)))
   }
 
@@ -130,7 +132,7 @@ fn Joiner.follow(edit self, pool: Int, entry: Int, pools: [Table]) {
 }
 
 // Returns the joined group, or if they don't fit in one file, the one that has more room.
-fn Joiner.join(edit self, one: u32, other: u32) -> u32 {
+inline fn Joiner.join(edit self, one: u32, other: u32) -> u32 {
   edit forest = @joined.forest
   edit loads = @joined.loads
   a = forest.root_of(one)
@@ -140,8 +142,7 @@ fn Joiner.join(edit self, one: u32, other: u32) -> u32 {
     return if largest_count(loads.at(a)) <= largest_count(loads.at(b)) { a } else { b }
   }
 
-  (root, child) = (min(a, b), max(a, b))
-  forest.join(root, child)
+  (root, child) = forest.join_roots(a, b)
   loads.add_within(to: root, from: child)
   @round.push(Join { root, child })
   root

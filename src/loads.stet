@@ -3,7 +3,11 @@
 // How many entries they need from each pool that's counted, in the graph's order.
 pub type Load = [u32]
 
-pub fn largest_count(load: Load) -> u32 { load.max() else 0 }
+pub fn largest_count(load: Load) -> u32 {
+  var largest = u32(0)
+  for count in load { largest = max(largest, count) }
+  largest
+}
 
 pub fn fit_together(one: Load, other: Load, limit: Int) -> Bool {
   for pool, count in one {
@@ -35,10 +39,13 @@ pub fn Loads.add_entry(edit self, number: Int, pool: Int) {
 }
 
 pub fn Loads.add(edit self, number: Int, load: Load) {
-  for pool, count in load { @counts.chunk(number, @pool_count)[pool] += count }
+  edit sum = @counts.chunk(number, @pool_count)
+  for pool, count in load { sum[pool] += count }
 }
 
 // Adds one of these loads to another.
 pub fn Loads.add_within(edit self, to: Int, from: Int) {
-  for pool in 0..@pool_count { @counts.chunk(to, @pool_count)[pool] += @at(from)[pool] }
+  for pool in 0..@pool_count {
+    @counts[to * @pool_count + pool] += @counts[from * @pool_count + pool]
+  }
 }
