@@ -52,6 +52,16 @@ test "records that look like notes or blank lines survive show and pack" with sc
   })
 }
 
+test "show writes each escape in one way, however it was typed" with scenarios {
+  with_tool(() => {
+    heading: [Str] = ["records labels"]
+    write_file("labels.txt", listing_of(heading, [`\-`, `\x23 1`, `a\x5cb\x09c`, `\x41 #2`]))
+    expect run_command("pack labels.txt -o out") == CommandResult {}
+    expect run_command("show out/part-0001.pool")
+      == CommandResult { stdout: listing_of(heading, [`\-`, `\x23 1`, `a\\b\x09c`, "A #2"]) }
+  })
+}
+
 // ## Line endings
 
 const sample_lines: [Str] = parcel_heading + [

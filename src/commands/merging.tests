@@ -74,6 +74,42 @@ test "two districts that share a description take no more than two parts" with s
   })
 }
 
+test "packed districts are merged by town, and not with another layout or a listing"
+    with scenarios {
+  with_tool(() => {
+    heading: [Str] = [
+      "pool towns",
+      "pool streets towns",
+      "pool descriptions",
+      "records parcels streets descriptions",
+    ]
+
+    parcels: [Str] = [
+      "N-1,High Street,York,shop",
+      "N-2,Quay,Hull,dock",
+      "S-1,High Street,Hull,dock",
+      "S-2,Mill Lane,York,house",
+    ]
+
+    write_file("n.txt", listing_of(heading, parcels[..2]))
+    write_file("s.txt", listing_of(heading, parcels[2..]))
+    write_file("labels.txt", "records labels\n\\-\n")
+    for name in ["n", "s", "labels"] {
+      expect run_command("pack {name}.txt -o {name}") == CommandResult {}
+    }
+
+    first = "n/part-0001.pool"
+    expect run_command("merge {first} s/part-0001.pool -o all --max-entries 2") == CommandResult {}
+    expect run_command("show all/part-0001.pool all/part-0002.pool")
+      == CommandResult { stdout: listing_of(heading, [1, 2, 0, 3].map(at => parcels[at])) }
+
+    expect run_command("merge {first} labels/part-0001.pool -o mixed")
+      == refusal(1, "labels/part-0001.pool: its pools or columns differ from those of {first}")
+    expect run_command("merge {first} s.txt -o mixed")
+      == refusal(1, "s.txt: it isn't a pooled record file")
+  })
+}
+
 // ## The rules of the spec, on generated inputs
 
 // Checks that only an entry that's too large is in several parts, and returns the lines for those.
