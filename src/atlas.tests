@@ -43,7 +43,8 @@ test "of the records that are too large alone, the first in the inputs is refuse
   expect divide_by(0, [[], [0, 0]], records, 1) fails RecordTooLarge { record: 2 }
 }
 
-// The ticket's rules, one by one. Returns each file's records, and the entries that are too large.
+// A plain model of the rules that NOTES.md gives for `--keep-together`. Returns each file's
+// records, and the entries that are too large.
 fn expected_atlas(
   pool: Int,
   shape: Shape,

@@ -1,14 +1,10 @@
 import random
-import ./listing
-import ./model
+import ./listing { listed }
+import ./model { district }
 import ./pack
 
 const p1 = "p1,Elm,Bath,state"
 const p2 = "p2,Oak,York,church"
-
-fn district(lines: [Str], deleted: [Str] = []) -> Registry {
-  model.registry_of(model.parcels, model.values(lines), model.values(deleted))
-}
 
 fn accepts(outputs: [Registry], limit: Int = 9) -> Bool {
   passes(outputs.map(output => format.encode(output)), fingerprint([district([p1, p2])]), limit)
@@ -49,9 +45,7 @@ test "a listing has the fingerprint of its records" (seed: u32) {
   var rng = random.new(seed)
   shape = model.random_shape(edit rng)
   registry = model.registry_of(shape, model.random_records(edit rng, shape, 20))
-  var text = listing.heading(registry).into_bytes()
-  listing.write_records(registry, piece => text.extend(piece))
-  expect listing_fingerprint(text) == fingerprint([registry])
+  expect listing_fingerprint(listed(registry)) == fingerprint([registry])
 }
 
 test "a record that was packed wrongly is caught" {

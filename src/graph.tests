@@ -1,7 +1,7 @@
 import ./model
 
 fn needs_by_node(lines: [Str], limit: Int) -> List<List<Node>> {
-  graph = Graph.new(model.registry_of(model.parcels, model.values(lines)), limit)
+  graph = Graph.new(model.district(lines), limit)
   List.filled_by(graph.node_count, node => copy graph.needs_of(node))
 }
 

@@ -8,9 +8,7 @@ import ./model
 pub const north: [Str] = ["p1,Elm,Bath,state", "p2,Oak,York,state"]
 pub const south: [Str] = ["p3,Elm,York,church", "p4,Oak,York,state"]
 
-pub fn file_of(lines: [Str]) -> List<u8> {
-  format.encode(model.registry_of(model.parcels, model.values(lines)))
-}
+pub fn file_of(lines: [Str]) -> List<u8> { format.encode(model.district(lines)) }
 
 // The machine starts with the pooled files "north" and "south".
 pub fn with_tool(scene: fn()) {
@@ -83,7 +81,7 @@ pub fn skipped_note(file: Str, line: Int) -> Text {
 
 test "records and entries are counted together, through all the inputs" {
   // Each has two records, two towns, two streets and one category.
-  inputs = List.filled(2, model.registry_of(model.parcels, model.values(north)))
+  inputs = List.filled(2, model.district(north))
   expect check_row_count(inputs, 14) succeeds
   expect check_row_count(inputs, 13) fails Failure {
     trouble: :bad_input,

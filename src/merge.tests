@@ -1,7 +1,5 @@
 import random
-import ./model
-
-fn district(lines: [Str]) -> Registry { model.registry_of(model.parcels, model.values(lines)) }
+import ./model { district }
 
 test "entries are equal if what they refer to is, whatever their indexes" {
   // Elm Street is entry 0 in town 0 of both files, but they're different towns. Oak Street in York

@@ -109,6 +109,11 @@ pub fn values(lines: [Str]) -> List<Value> {
   lines.map(line => line.split(',').map(field => "{field}"))
 }
 
+// Returns the registry of the `parcels` on such lines.
+pub fn district(lines: [Str], deleted: [Str] = []) -> Registry {
+  registry_of(parcels, values(lines), values(deleted))
+}
+
 // Writes the fields as `show` does, for the texts that these tests use.
 pub fn shown(value: Value, separator: Str) -> Text {
   value.map(field => field.replace(`\`, `\\`).replace("\t", `\x09`)).join(separator)

@@ -1,5 +1,5 @@
 import random
-import ./listing
+import ./listing { listed }
 import ./model
 
 const heading = "pool t0\npool t1 t0\npool t2\nrecords t3 t1 t2\n"
@@ -15,9 +15,7 @@ test "packing undoes listing" (seed: u32) {
   var rng = random.new(seed)
   shape = model.random_shape(edit rng)
   registry = model.registry_of(shape, model.random_records(edit rng, shape, 20))
-  var text = listing.heading(registry).into_bytes()
-  listing.write_records(registry, piece => text.extend(piece))
-  expect pack(text).registry == registry
+  expect pack(listed(registry)).registry == registry
 }
 
 test "wherever a listing is cut, it's refused or gives its first records unchanged" (seed: u32) {
@@ -25,8 +23,7 @@ test "wherever a listing is cut, it's refused or gives its first records unchang
   shape = model.random_shape(edit rng)
   records = model.random_records(edit rng, shape, 4)
   registry = model.registry_of(shape, records)
-  var text = listing.heading(registry).into_bytes()
-  listing.write_records(registry, piece => text.extend(piece))
+  var text = listed(registry)
   if rng.chance(0.5) { text = text.replace("\n", "\r\n") }
 
   for size in 1..=text.size {
@@ -94,9 +91,7 @@ test "any bytes survive a listing" (texts: List<List<u8>>) {
     registry.records.texts.push(bytes)
   }
 
-  var text = listing.heading(registry).into_bytes()
-  listing.write_records(registry, piece => text.extend(piece))
-  expect pack(text).registry == registry
+  expect pack(listed(registry)).registry == registry
 }
 
 test "a mistake is reported with its line" {

@@ -125,7 +125,7 @@ fn expect_groups_kept(shape: model.Shape, records: [model.Value], limit: Int) {
   }
 }
 
-// The ticket's measure: each record joins the current file if it fits, or else begins the next.
+// Counts the files if each record joins the current one when it fits, or else begins the next.
 fn files_to_fill(shape: model.Shape, records: [model.Value], limit: Int) -> Int {
   var files = 0, first = 0
   for at in 0..records.size {

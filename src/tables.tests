@@ -41,7 +41,7 @@ test "a copied row keeps its text and references" {
 }
 
 test "a registry with a bad reference or an unsorted pool isn't sound" {
-  var registry = model.registry_of(model.parcels, model.values(["1,Elm,Bath,a", "2,Oak,York,b"]))
+  var registry = model.district(["1,Elm,Bath,a", "2,Oak,York,b"])
   expect registry.is_sound()
 
   match each(0..5) {
