@@ -122,7 +122,7 @@ and writes nothing. It's proved that they can't be skipped, and only tested that
   only pools that overflow are left. An ignored pool links nothing by what it refers to, such as an
   owner category's address.
 - Groups that are still too large are cut, into no more files than filling in order would take. The
-  number of files isn't always the least possible. test/towns.py tries this rule and the one above on
+  number of files isn't always the least possible. test/scattering.py tries this rule and the one above on
   millions of parcels.
 - With `--keep-together`, which entries share a part, the order of the parts, those that a large
   entry gets, and its line on standard error. They're compared with a plain model, as is all that

@@ -1,21 +1,20 @@
 #!/usr/bin/env python3
-"""Checks that a split by the built program, $PROGRAM, takes time in proportion to its input.
+"""Checks that a split takes time in proportion to its input.
 
 It's compared with packing the same records into one file, so the machine's speed doesn't matter.
 For a large pool, `where` and `--keep-together` are compared with a plain merge.
 """
-import glob
 import math
-import os
 import random
 import resource
 import shutil
-import subprocess
+
+import tool
 
 
 def time_command(*arguments):
     before = resource.getrusage(resource.RUSAGE_CHILDREN).ru_utime
-    subprocess.run([os.environ["PROGRAM"], *arguments], check=True, capture_output=True)
+    tool.run(*arguments)
     shutil.rmtree("out", ignore_errors=True)
     return resource.getrusage(resource.RUSAGE_CHILDREN).ru_utime - before
 
@@ -29,13 +28,11 @@ def check_split(rng, tables, limit):
 
     Each refers at random to the one before it.
     """
-    heading, rows = "", []
+    declared, rows = [], []
     for number, (count, columns) in enumerate(tables):
-        kind = "records" if number == len(tables) - 1 else "pool"
-        heading += f"{kind} t{number}{f' t{number - 1}' * columns}\n"
+        declared.append(f"t{number}" + f" t{number - 1}" * columns)
         rows = ["\t".join([str(row), *rng.choices(rows, k=columns)]) for row in range(count)]
-    with open("listing", "w") as file:
-        file.write(heading + "\n".join(rows) + "\n")
+    tool.write_listing("listing", declared, rows)
 
     whole = max(cpu_seconds(), 0.05)
     split = cpu_seconds("--max-entries", str(limit))
@@ -66,11 +63,8 @@ def test_any_layout():
 
 def test_a_million_entries():
     rng = random.Random(3)
-    with open("listing", "w") as file:
-        file.write("pool towns\npool descriptions\nrecords parcels towns descriptions\n")
-        file.writelines(f"{n}\t{rng.randrange(200)}\t{rng.getrandbits(40)}\n" for n in range(1_000_000))
-    time_command("pack", "listing", "-o", "districts")
-    files = glob.glob("districts/*")
+    lines = (f"{n}\t{rng.randrange(200)}\t{rng.getrandbits(40)}" for n in range(1_000_000))
+    files = tool.pack("districts", ["towns", "descriptions", "parcels towns descriptions"], lines)
 
     plain = max(time_command("merge", *files, "-o", "out"), 0.05)
     for pool in ["towns", "descriptions"]:
