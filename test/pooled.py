@@ -2,6 +2,7 @@
 
 This follows the description of the format, and shares none of the program's code.
 """
+import functools
 import gc
 import struct
 import zlib
@@ -69,9 +70,15 @@ def read(path):
     return tables
 
 
+# Parcels share these, which saves much time and memory.
+@functools.cache
+def entry(pattern, number, *references):
+    return (pattern % number, *references)
+
+
 def parcel(number, street, description):
-    street_value = (b"Street %d" % (street % 500), (b"Town %d" % (street // 500),))
-    return (b"P-%d" % number, street_value, (b"owner %d" % (number % 7),), (b"Plot %d" % description,))
+    street_value = entry(b"Street %d", street % 500, entry(b"Town %d", street // 500))
+    return (b"P-%d" % number, street_value, entry(b"owner %d", number % 7), entry(b"Plot %d", description))
 
 
 def fields(value):
