@@ -41,45 +41,71 @@ pub fn pack(listing: [u8]) -> Packed fails BadLine {
     every line in listing.lines() { is_content(line) or not line.has('\r') }
   }
 
-  var pools = List<Table>(), builder: Builder? = none, lookalikes = List<Int>()
-  lines = listing.lines()
-  for i, line in lines {
-    invariant if builder is not none { i < lines.size or listing.ends_with("\n") }
-    invariant every done in lines[..i] { is_content(done) or not done.has('\r') }
-    invariant content_count(lines[..i]) == match builder {
-      some(started) => lines_for(started.registry)
-      none => pools.size
-    }
-
-    {
-      if i == lines.size - 1 and not listing.ends_with("\n") { fail Problem.no_ending }
-      if line.is_empty() { continue }
-      if line.starts_with("#") {
-        if line.has('\r') { fail Problem.carriage_return }
-        if builder is some(started) and started.looks_like_record(line) { lookalikes.push(i + 1) }
-      } else if edit builder is some(started) {
-        started.add_record(if line == empty_record { "" } else { line })
-      } else if read_declaration(line, edit pools) is some(records) {
-        builder = Builder.new(Registry { pools, records })
-      }
-    } catch problem {
-      fail BadLine { number: i + 1, problem }
-    }
-  }
-
-  finished = builder else fail BadLine { number: lines.size + 1, problem: :bad_heading }
-  packed = sort_pools(finished.registry)
-  if not (packed.is_sound() and format.allows_layout(packed)) {
+  lines = Lines.of(listing)
+  (layout, heading_size) = read_heading(lines)
+  Packed { registry, lookalikes } = read_records(lines, heading_size, layout)
+  sorted = sort_pools(registry)
+  if not (sorted.is_sound() and format.allows_layout(sorted)) {
     panic("the listing was pooled wrongly")
   }
 
-  Packed { registry: packed, lookalikes }
+  Packed { registry: sorted, lookalikes }
 }
 
 spec fn is_content(line: [u8]) -> Bool { line.size > 0 and line[0] != '#' }
 spec fn content_count(lines: [[u8]]) -> Int { lines.count(line => is_content(line)) }
 
 spec fn lines_for(registry: Registry) -> Int { registry.pools.size + 1 + registry.records.size() }
+
+// ## Lines
+
+// A listing's lines, without their endings.
+data Lines { all: List<[u8]>, has_last_ending: Bool }
+
+fn Lines.of(listing: [u8]) -> Lines {
+  Lines { all: listing.lines(), has_last_ending: listing.ends_with("\n") }
+}
+
+// Content is a declaration in the heading, and a record after it.
+type Kind = blank | note | content
+
+// Fails for the mistakes that a line may have wherever it is.
+fn Lines.kind_at(self, at: Int) -> Kind fails BadLine {
+  line = @all[at]
+  if at == @all.size - 1 and not @has_last_ending { fail bad_line(at, :no_ending) }
+  if line.is_empty() { return :blank }
+  if not line.starts_with("#") { return :content }
+  if line.has('\r') { fail bad_line(at, :carriage_return) }
+  :note
+}
+
+// Whether the first `count` lines have their endings, and none that's skipped hides another.
+spec fn Lines.are_clean(self, count: Int) -> Bool {
+  0 <= count <= @all.size
+    and (count == 0 or count < @all.size or @has_last_ending)
+    and every line in @all[..count] { is_content(line) or not line.has('\r') }
+}
+
+fn bad_line(at: Int, problem: Problem) -> BadLine { BadLine { number: at + 1, problem } }
+
+// ## The heading
+
+// Returns the tables that it declares, with no rows, and how many lines it takes.
+fn read_heading(lines: Lines) -> (Registry, Size) fails BadLine {
+  claim if succeeds { result.1 > 0 and lines.are_clean(result.1) }
+  claim if succeeds { lines_for(result.0) == content_count(lines.all[..result.1]) }
+
+  var pools = List<Table>()
+  for at, line in lines.all {
+    invariant lines.are_clean(at) and pools.size == content_count(lines.all[..at])
+
+    if lines.kind_at(at) is not :content { continue }
+    last = read_declaration(line, edit pools) catch problem { fail bad_line(at, problem) }
+    if last is some(records) { return (Registry { pools, records }, at + 1) }
+  }
+
+  fail bad_line(lines.all.size, :bad_heading)
+}
 
 // Adds a pool, or returns the table for the records, which ends the heading.
 fn read_declaration(line: [u8], edit pools: List<Table>) -> Table? fails Problem {
@@ -98,6 +124,29 @@ fn read_declaration(line: [u8], edit pools: List<Table>) -> Table? fails Problem
   if pools.size == format.max_pools { fail :too_many_pools }
   pools.push(Table { name, columns })
   none
+}
+
+// ## The records
+
+// Reads the lines from `first` on. The result's pools aren't sorted yet.
+fn read_records(lines: Lines, first: Size, take layout: Registry) -> Packed fails BadLine {
+  proved require lines.are_clean(first) and lines_for(layout) == content_count(lines.all[..first])
+  claim if succeeds { lines.are_clean(lines.all.size) }
+  claim if succeeds { lines_for(result.registry) == content_count(lines.all) }
+
+  var builder = Builder.new(layout), lookalikes = List<Int>()
+  for at in first..lines.all.size {
+    invariant lines.are_clean(at) and lines_for(builder.registry) == content_count(lines.all[..at])
+
+    line = lines.all[at]
+    match lines.kind_at(at) {
+      :blank => {}
+      :note => if builder.looks_like_record(line) { lookalikes.push(at + 1) }
+      :content => builder.add_record(line) catch problem { fail bad_line(at, problem) }
+    }
+  }
+
+  Packed { registry: builder.registry, lookalikes }
 }
 
 data Row { text: List<u8>, references: List<u32> }
@@ -125,7 +174,8 @@ fn fields_after(table: Table, pools: [Table], fields: Int) -> Int? {
   left
 }
 
-fn Builder.add_record(edit self, line: [u8]) fails Problem {
+fn Builder.add_record(edit self, written: [u8]) fails Problem {
+  line = if written == empty_record { "" } else { written }
   var at = 0
   row = @read_row(@registry.records.columns.map(column => column.pool), line, edit at)
   if at <= line.size { fail :too_many_fields }
