@@ -13,12 +13,12 @@
 part proofs/split
 
 import parallel
-import ./cut { Placement, RecordTooLarge }
+import ./cut { FileNumber, RecordTooLarge }
 import ./fitting { fit_in_one_file }
 import ./graph { Graph }
-import ./groups { Groups }
+import ./groups
 import ./joining
-import ./loads { fit_together, largest_count }
+import ./loads { Loads, fit_together, largest_count }
 import ./meaning {
   all_records, are_alike, is_tidy, is_within_limit, records_at, records_of, tables_of,
 }
@@ -80,8 +80,13 @@ fn assign(registry: Registry, limit: Int) -> List<List<u32>> {
   joined = joining.join(linked, registry, limit)
   whole = recount.groups_that_fit(joined, graph, limit)
   var placement = cut.cut(graph, whole.records_to_cut(), limit)
-  place_groups(whole, limit, edit placement)
-  rows_by_file(placement.file_of, placement.loads.size)
+  file_of_group = place_groups(whole.loads, limit, edit placement.loads)
+  file_of = List.filled_by(registry.records.size(), record => match whole.group_of[record] {
+    some(group) => file_of_group[group]
+    none => placement.file_of[record]
+  })
+
+  rows_by_file(file_of, placement.loads.size)
 }
 
 spec fn copies(files: [List<u32>], record: Int) -> Int {
@@ -92,7 +97,7 @@ pub spec fn lists_each_once(files: [List<u32>], count: Int) -> Bool {
   count <= 1 << 32 and every record: u32 { copies(files, record) == Int(record < count) }
 }
 
-pub fn rows_by_file(file_of: [cut.FileNumber], file_count: Size) -> List<List<u32>> {
+pub fn rows_by_file(file_of: [FileNumber], file_count: Size) -> List<List<u32>> {
   claim lists_each_once(result, file_of.size)
   claim every at, rows in result {
     every row in rows { row < file_of.size and file_of[row] == at + 1 }
@@ -104,25 +109,22 @@ pub fn rows_by_file(file_of: [cut.FileNumber], file_count: Size) -> List<List<u3
   files
 }
 
-// Puts each group in the first file that has room, largest first. Loads are simply added up, so an
-// entry that two groups need is counted twice.
-fn place_groups(groups: Groups, limit: Int, edit placement: Placement) {
-  var order = List.filled_by(groups.loads.size, group => u32(group))
-  order.sort_by_int(group => -Int(largest_count(groups.loads.at(group))))
+// Puts each group in the first file that has room, largest first, and returns each group's file.
+// Loads are simply added up, so an entry that two groups need is counted twice.
+fn place_groups(group_loads: Loads, limit: Int, edit files: Loads) -> List<FileNumber> {
+  var order = List.filled_by(group_loads.size, group => u32(group))
+  order.sort_by_int(group => -Int(largest_count(group_loads.at(group))))
 
   // Files only get fuller, so the search resumes where it ended for the last group of the same
   // load.
-  var first_with_room = Map<List<u32>, Int>(), file_of_group = List.filled(order.size, cut.nowhere)
-  edit files = placement.loads
+  var first_with_room = Map<List<u32>, Int>(), file_of = List.filled(order.size, cut.nowhere)
   for group in order {
-    needed = groups.loads.at(group)
+    needed = group_loads.at(group)
     edit at = first_with_room.get_or_insert(needed, 0)
     while at < files.size and not fit_together(files.at(at), needed, limit) { at += 1 }
     if at == files.size { files.push(needed) } else { files.add(at, needed) }
-    file_of_group[group] = u32(at + 1)
+    file_of[group] = u32(at + 1)
   }
 
-  for record, number in groups.group_of {
-    if number is some(group) { placement.file_of[record] = file_of_group[group] }
-  }
+  file_of
 }
