@@ -11,7 +11,7 @@ import ./index { Index }
 import ./listing
 import ./output { PoolLimit, are_good_inputs, is_output }
 import ./pack { Packed }
-import ./repeats { Repeat }
+import ./repeats
 import ./routes { Route }
 import ./tables { Registry }
 
@@ -140,15 +140,35 @@ fn load_all(files: Files) -> List<Registry> {
   inputs
 }
 
-fn pack_file(file: cli.File) -> (Packed, Fingerprint) {
-  claim if succeeds { are_good_inputs([result.0.registry]) }
+// What `merge` or `pack` has read, and the fingerprint that the parts have to match.
+data Source { inputs: List<Registry>, expected: Fingerprint, warnings: List<Warning> }
+
+type Warning =
+  | repeat(file: read cli.File, first: read cli.File)
+  | lookalike(file: read cli.File, line: Int)
+  | large_entry(LargeEntry)
+
+fn read_pooled_files(files: Files) -> Source {
+  inputs = load_all(files)
+  expected = audit.fingerprint(inputs)
+  warnings =
+    repeats.find(inputs).map(found => Warning.repeat(files[found.input], files[found.first]))
+  Source { inputs, expected, warnings }
+}
+
+fn read_listing(file: cli.File) -> Source {
+  claim if succeeds { are_good_inputs(result.inputs) }
 
   contents = read_file(file)
-  packed = pack.pack(contents) catch line {
+  Packed { registry, lookalikes } = pack.pack(contents) catch line {
     fail bad_input(file, "line {line.number}: {line.problem.message}")
   }
 
-  (packed, audit.listing_fingerprint(contents))
+  Source {
+    inputs: [registry],
+    expected: audit.listing_fingerprint(contents),
+    warnings: lookalikes.map(line => Warning.lookalike(file, line)),
+  }
 }
 
 fn route_to(pool: Str, layout: Registry) -> Route {
@@ -208,11 +228,12 @@ fn save(parts: [List<u8>], folder: Path) {
   }
 }
 
-fn write_out(
+// Refuses what can't be merged with these options.
+fn make_audited_parts(
   take inputs: List<Registry>,
   expected: Fingerprint,
   target: Output,
-) -> List<LargeEntry> {
+) -> (List<List<u8>>, List<LargeEntry>) {
   proved require are_good_inputs(inputs)
 
   check_row_count(inputs)
@@ -226,20 +247,41 @@ fn write_out(
     panic("the output failed its last check, so nothing was written")
   }
 
+  (parts, large_entries)
+}
+
+// The output is saved by now, so the run has succeeded even if this can't be written.
+fn warn(warning: Warning) {
+  match warning {
+    :repeat(file, first) => {
+      warn_about(file, "repeats {first.text()}, so its records are saved again")
+    }
+    :lookalike(file, line) => {
+      warn_about(file, "line {line}: skipped a note that looks like a record")
+    }
+
+    // A log would shorten the fields, or escape them otherwise than `show`, which leaves no tab in
+    // one.
+    :large_entry(LargeEntry { fields, first_file, last_file }) => {
+      start = "poolmerge: too large for one part, so in parts {first_file} to {last_file}: "
+      _ = Stderr.write(concat([start, fields.replace("\t", ", "), "\n"]))
+    }
+  }
+}
+
+fn warn_about(file: cli.File, message: Str) {
+  io.print_error("poolmerge: {system.unquoted_line("{file.text()}: {message}")}")
+}
+
+// This is all that `merge` and `pack` do once they've read their input.
+fn merge_and_save(take source: Source, target: Output) {
+  proved require are_good_inputs(source.inputs)
+
+  Source { inputs, expected, warnings } = take source
+  (parts, large_entries) = make_audited_parts(inputs, expected, target)
   save(parts, target.out.path())
-  large_entries
-}
-
-// The output is saved by now, so the run has succeeded even if this can't be written.
-fn warn(file: cli.File, warning: Str) {
-  io.print_error("poolmerge: {system.unquoted_line("{file.text()}: {warning}")}")
-}
-
-// A log would shorten the fields, or escape them otherwise than `show`, which leaves no tab in one.
-// The output is saved by now, so the run has succeeded even if this can't be written.
-fn report_large(entry: LargeEntry) {
-  start = "poolmerge: too large for one part, so in parts {entry.first_file} to {entry.last_file}: "
-  _ = Stderr.write(concat([start, entry.fields.replace("\t", ", "), "\n"]))
+  for warning in warnings { warn(warning) }
+  for entry in take large_entries { warn(:large_entry(entry)) }
 }
 
 // Rows are numbered with four bytes while they're merged and split.
@@ -256,26 +298,8 @@ fn run(command: Command) {
   claim before Stderr.write(_) { save returned _ }
 
   match command {
-    :merge(files, target) => {
-      inputs = load_all(files)
-      expected = audit.fingerprint(inputs)
-      repeated = repeats.find(inputs)
-      large_entries = write_out(inputs, expected, target)
-      for Repeat { input, first } in repeated {
-        warn(files[input], "repeats {files[first].text()}, so its records are saved again")
-      }
-
-      for entry in large_entries { report_large(entry) }
-    }
-    :pack(file, target) => {
-      (Packed { registry, lookalikes }, expected) = pack_file(file)
-      large_entries = write_out([registry], expected, target)
-      for line in lookalikes {
-        warn(file, "line {line}: skipped a note that looks like a record")
-      }
-
-      for entry in large_entries { report_large(entry) }
-    }
+    :merge(files, target) => merge_and_save(read_pooled_files(files), target)
+    :pack(file, target) => merge_and_save(read_listing(file), target)
     :show(files) => show(load_all(files))
     :locate(pool, files) => print_index(pool, files)
   }
