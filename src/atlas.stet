@@ -6,14 +6,11 @@ part proofs/atlas
 
 import parallel
 import ./contents { Contents }
-import ./cut { RecordTooLarge }
+import ./division { RecordTooLarge, are_parts_of, is_too_large, rows_by_bin }
 import ./fitting { fit_in_one_file }
 import ./graph { Graph }
 import ./listing
-import ./meaning {
-  Value, all_records, are_alike, is_sound, is_tidy, is_within_limit, records_at, records_of,
-  tables_of,
-}
+import ./meaning { Value, all_records, is_sound, is_tidy, records_at, records_of, tables_of }
 import ./prune
 import ./routes { Members, Route }
 import ./split
@@ -27,18 +24,6 @@ pub data Atlas { files: List<Registry>, large_entries: List<LargeEntry> = [] }
 
 // A volume has no files if one of its records is refused.
 data Volume { files: List<Registry> = [], refused: Size? = none }
-
-// Each record is in exactly one file, and resolves there to the same value as before. Each pool is
-// sorted, is within the limit, and has no duplicate or unused entry.
-spec fn are_parts_of(files: [Registry], records: [Value], layout: [Table], limit: Int) -> Bool {
-  is_permutation(all_records(files), records) and every file in files {
-    is_tidy(file) and is_within_limit(file, limit) and are_alike(tables_of(file), layout)
-  }
-}
-
-spec fn is_too_large(record: Size, records: [Value], layout: [Table], limit: Int) -> Bool {
-  record < records.size and not fit_in_one_file([records[record]], layout, limit)
-}
 
 // If the records that belong to an entry fit in one file, no two files have any of them.
 pub spec fn keeps_together(
@@ -79,7 +64,7 @@ pub fn divide(take registry: Registry, route: Route, limit: Int) -> Atlas fails 
 
   entry_of = route.entries(registry)
   (volume_of, count) = plan(registry, entry_of, registry.pools[route.pool].size(), limit)
-  rows = split.rows_by_file(entry_of.map(entry => volume_of[entry]), count)
+  rows = rows_by_bin(entry_of.map(entry => volume_of[entry]), count)
   volumes = parallel.map(rows, some_rows => split_volume(registry, some_rows, limit))
 
   // As without a route, it's the first in the inputs that's refused, whichever volume has it.
@@ -103,12 +88,13 @@ pub fn divide(take registry: Registry, route: Route, limit: Int) -> Atlas fails 
   Atlas { files: all_files(volumes), large_entries }
 }
 
-// Returns the volume of each entry that has records, numbered from 1, and how many there are. Some
-// pool has to be over the limit.
+// Returns the volume of each entry, numbered from 1, and how many there are. An entry with no
+// records goes with the next that has some, and those after the last are left off. Some pool has to
+// be over the limit.
 fn plan(registry: Registry, entry_of: [u32], entry_count: Size, limit: Int) -> (List<u32>, Size) {
   graph = Graph.new(registry, limit)
   members = Members.new(entry_of, entry_count)
-  var contents = Contents.new(graph, limit), volume_of = List.filled(entry_count, cut.nowhere)
+  var contents = Contents.new(graph, limit), volume_of = List<u32>()
   var count: Size = 0, is_open = false
   for entry in 0..entry_count {
     rows = members.of(entry)
@@ -119,7 +105,7 @@ fn plan(registry: Registry, entry_of: [u32], entry_count: Size, limit: Int) -> (
       is_open = contents.hold_records(rows)
     }
 
-    volume_of[entry] = u32(count)
+    volume_of.grow_to(entry + 1, u32(count))
   }
 
   (volume_of, count)

@@ -8,6 +8,7 @@
 // A few entries that are shared everywhere can lead it astray. So the files are simply filled in
 // the records' order, if that takes fewer.
 import ./contents { Contents }
+import ./division { RecordTooLarge }
 import ./graph { Graph, Node }
 import ./loads { Loads }
 
@@ -28,9 +29,6 @@ pub type FileNumber = u32
 pub const nowhere: FileNumber = 0
 
 pub data Placement { file_of: List<FileNumber>, loads: Loads }
-
-// The record needs more entries of one pool than a file may have.
-pub data RecordTooLarge { record: Size }
 
 type Entry {
   first_user: Size = 0,  // Its unfinished users are among `users[first_user..end_of_users]`.

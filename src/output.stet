@@ -1,7 +1,7 @@
 // Makes the bytes of the output files from the inputs.
 import parallel
 import ./atlas { Atlas, LargeEntry, keeps_together }
-import ./cut { RecordTooLarge }
+import ./division { RecordTooLarge, is_too_large }
 import ./fitting { fit_in_one_file }
 import ./format { file_bytes, has_valid_layout, is_valid }
 import ./meaning { all_records, are_alike, is_tidy, is_within_limit, records_of, tables_of }
@@ -67,9 +67,7 @@ pub fn make_parts(
   claim if succeeds { is_output(result.0, old inputs, limit, route) }
 
   // It refuses only for a record that no file could hold.
-  claim if fails problem {
-    problem.record < records.size and not fit_in_one_file([records[problem.record]], layout, limit)
-  }
+  claim if fails problem { is_too_large(problem.record, records, layout, limit) }
 
   merged = merge.merge(inputs)
   proof fitting.alike_layouts_fit_alike(tables_of(merged), layout, limit)

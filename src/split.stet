@@ -10,18 +10,15 @@
 // 5. cut.stet divides the records that are left in no group among the first files.
 // 6. `place_groups` puts each group whole in the room that's left, or in a further file.
 // 7. prune.stet gives each file just the entries that its records need.
-part proofs/split
-
 import parallel
-import ./cut { FileNumber, RecordTooLarge }
+import ./cut { FileNumber }
+import ./division { RecordTooLarge, are_parts_of, is_too_large, lists_each_once, rows_by_bin }
 import ./fitting { fit_in_one_file }
 import ./graph { Graph }
 import ./groups
 import ./joining
 import ./loads { Loads, fit_together, largest_count }
-import ./meaning {
-  all_records, are_alike, is_tidy, is_within_limit, records_at, records_of, tables_of,
-}
+import ./meaning { is_tidy, records_of, tables_of }
 import ./prune
 import ./recount
 import ./tables { Registry }
@@ -33,15 +30,7 @@ pub fn split(take registry: Registry, limit: Int) -> List<Registry> fails Record
   spec layout = tables_of(old registry)
   proved require is_tidy(registry)
 
-  // Each record is in exactly one file, and resolves there to the same value as before.
-  claim if succeeds { is_permutation(all_records(result), records) }
-
-  // Each pool of a file is sorted, is within the limit, and has no duplicate or unused entry.
-  claim if succeeds {
-    every file in result {
-      is_tidy(file) and is_within_limit(file, limit) and are_alike(tables_of(file), layout)
-    }
-  }
+  claim if succeeds { are_parts_of(result, records, layout, limit) }
 
   // If the records can fit in one file in any way, they get one, and keep their order.
   claim if fit_in_one_file(records, layout, limit) {
@@ -49,9 +38,7 @@ pub fn split(take registry: Registry, limit: Int) -> List<Registry> fails Record
   }
 
   // It refuses only for a record that no file could hold.
-  claim if fails problem {
-    problem.record < records.size and not fit_in_one_file([records[problem.record]], layout, limit)
-  }
+  claim if fails problem { is_too_large(problem.record, records, layout, limit) }
 
   proof fitting.tidy_is_smallest(registry, tables_of(registry), limit)
   if registry.is_within(limit) { return [registry] }
@@ -66,7 +53,7 @@ pub fn split(take registry: Registry, limit: Int) -> List<Registry> fails Record
 
   files = parallel.map(rows, some_rows => prune.extract(registry, some_rows))
   if not files.all(file => file.is_within(limit)) { panic("a file was given too many entries") }
-  proof each_record_is_in_one_file(registry, rows, files)
+  proof division.each_record_is_in_one_file(registry, rows, files)
   files
 }
 
@@ -86,27 +73,7 @@ fn assign(registry: Registry, limit: Int) -> List<List<u32>> {
     none => placement.file_of[record]
   })
 
-  rows_by_file(file_of, placement.loads.size)
-}
-
-spec fn copies(files: [List<u32>], record: Int) -> Int {
-  files.sum(rows => rows.count(row => row == record))
-}
-
-pub spec fn lists_each_once(files: [List<u32>], count: Int) -> Bool {
-  count <= 1 << 32 and every record: u32 { copies(files, record) == Int(record < count) }
-}
-
-pub fn rows_by_file(file_of: [FileNumber], file_count: Size) -> List<List<u32>> {
-  claim lists_each_once(result, file_of.size)
-  claim every at, rows in result {
-    every row in rows { row < file_of.size and file_of[row] == at + 1 }
-  }
-
-  var files = List.filled(file_count, List<u32>())
-  for at, file in file_of { files[file - 1].push(u32(at)) }
-
-  files
+  rows_by_bin(file_of, placement.loads.size)
 }
 
 // Puts each group in the first file that has room, largest first, and returns each group's file.

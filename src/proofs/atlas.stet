@@ -9,14 +9,14 @@ proof fn volumes_have_every_record(
   volumes: [Volume],
   limit: Int,
 ) {
-  require split.lists_each_once(rows, registry.records.size()), volumes.size == rows.size
+  require division.lists_each_once(rows, registry.records.size()), volumes.size == rows.size
   require every at, volume in volumes {
     are_parts_of(volume.files, records_at(registry, rows[at]), tables_of(registry), limit)
   }
 
   claim are_parts_of(volumes.flat_map(files_of), records_of(registry), tables_of(registry), limit)
 
-  split.each_record_is_listed_once(registry, rows)
+  division.each_record_is_listed_once(registry, rows)
   parts_are_joined(registry, rows, volumes, limit)
 }
 

@@ -1,8 +1,8 @@
-// Why files that list each row once have each record once.
-part of split
+// Why bins that list each row once have each record once.
+part of division
 
-proof fn copies_are_counted(files: [List<u32>], record: u32) {
-  claim files.flat_map(rows => rows).count_of(record) == copies(files, record)
+proof fn copies_are_counted(bins: [List<u32>], record: u32) {
+  claim bins.flat_map(rows => rows).count_of(record) == copies(bins, record)
 }
 
 proof fn values_are_joined(registry: Registry, rows: [List<u32>]) {
@@ -18,7 +18,7 @@ spec fn rows_below(count: Int) -> [u32] {
   if count == 0 { [] } else { rows_below(count - 1) + [u32(count - 1)] }
 }
 
-proof fn each_record_is_in_one_file(registry: Registry, rows: [List<u32>], files: [Registry]) {
+pub proof fn each_record_is_in_one_file(registry: Registry, rows: [List<u32>], files: [Registry]) {
   require lists_each_once(rows, registry.records.size()), files.size == rows.size
   require every i, file in files { records_of(file) == records_at(registry, rows[i]) }
   claim is_permutation(all_records(files), records_of(registry))
