@@ -21,7 +21,6 @@ pub fn groups_that_fit(take joined: Joined, graph: Graph, limit: Int) -> Groups 
 // Each stage joins groups of the one before it.
 fn recount(graph: Graph, stages: [Stage], limit: Int) -> Groups {
   var counter = Counter {
-    graph,
     contents: Contents.new(graph, limit),
     group_of: List.filled(graph.record_count(), none),
     loads: Loads.new(graph.pool_count()),
@@ -41,7 +40,7 @@ fn recount(graph: Graph, stages: [Stage], limit: Int) -> Groups {
 }
 
 // `contents` has what the current group needs.
-type Counter { graph: read Graph, contents: Contents, group_of: List<u32?>, loads: Loads }
+type Counter { contents: Contents, group_of: List<u32?>, loads: Loads }
 
 // Takes apart records that don't fit in a file. Each piece goes in the current group, or else
 // begins the next, or else is taken apart in turn. The depth is at most the number of stages.
