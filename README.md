@@ -205,8 +205,9 @@ nothing. It's proved that they can't be skipped, and only tested that they pass.
 
 - Good inputs are merged or packed. Generated layouts and records are compared with a plain model,
   and test/large.py checks full-size pools with a separate reader and writer.
-- A plain split follows the rules under "How records are divided". test/scattering.py tries them on
-  millions of parcels.
+- A plain split keeps linked records together and cuts the rest as "How records are divided" says. A
+  pool that has given way links nothing by what it refers to, such as an owner category's address.
+  test/scattering.py tries these rules on millions of parcels.
 - With `--keep-together`, the right entries share a part, the parts come in order, and a large entry
   gets its own parts and its line on standard error. These are compared with a plain model, as is all
   that `where` prints.

@@ -47,6 +47,8 @@ pub fn split(take registry: Registry, limit: Int) -> List<Registry> fails Record
     alone = prune.extract(registry, [u32(problem.record)])
     if alone.is_within(limit) { panic("a record that fits was refused") }
     proof fitting.tidy_is_smallest(alone, tables_of(registry), limit)
+
+    // So what doesn't fit is just the record that's refused.
     prove records_of(alone) == [records_of(registry)[problem.record]]
     fail problem
   }
