@@ -89,12 +89,11 @@ pub fn divide(take registry: Registry, route: Route, limit: Int) -> Atlas fails 
 }
 
 // Returns the volume of each entry, numbered from 1, and how many there are. An entry with no
-// records goes with the next that has some, and those after the last are left off. Some pool has to
-// be over the limit.
+// records takes no room, and is left in the first. Some pool has to be over the limit.
 fn plan(registry: Registry, entry_of: [u32], entry_count: Size, limit: Int) -> (List<u32>, Size) {
   graph = Graph.new(registry, limit)
   members = Members.new(entry_of, entry_count)
-  var contents = Contents.new(graph, limit), volume_of = List<u32>()
+  var contents = Contents.new(graph, limit), volume_of = List.filled(entry_count, u32(1))
   var count: Size = 0, is_open = false
   for entry in 0..entry_count {
     rows = members.of(entry)
@@ -105,7 +104,7 @@ fn plan(registry: Registry, entry_of: [u32], entry_count: Size, limit: Int) -> (
       is_open = contents.hold_records(rows)
     }
 
-    volume_of.grow_to(entry + 1, u32(count))
+    volume_of[entry] = u32(count)
   }
 
   (volume_of, count)
